@@ -1,0 +1,14 @@
+# Notes
+
+## Open questions about the spec
+- **Is `a b c b a` a "mirrored run"?** The spec doesn't say whether a mirror may have a symbol in its middle. Here it may, so both `a b b a` and `a b c b a` are mirrors, with a block of 2.
+- **What are the "other chosen patterns"?** Here they are a block played three or more times, and an exact phrase.
+- **Do weights promise shares of the output?** Here they only set the odds of each try. Patterns can rule a share out: if `a a` is forbidden, `a` can't fill more than every other place.
+
+## Rules that must always hold
+1. My sequence never contains a pattern that I forbade, up to the block length that I chose.
+2. A symbol that was released to me is never taken back, and it's released as soon as it leaves the tail.
+3. I'm told that it's stuck exactly when no way of rewriting the tail makes the sequence longer.
+4. Getting stuck costs me nothing: the valid sequence so far is still there, tail and all.
+5. When I check a sequence, every violation is reported, and nothing else is.
+6. Only my symbols are played, at the odds that I gave, and the same random numbers give the same sequence.

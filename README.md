@@ -1,0 +1,2 @@
+# unstutter
+A Stet package that grows sequences without repeated blocks, mirrored runs or rearranged echoes.
