@@ -1,0 +1,42 @@
+// The patterns that a sequence can be asked to avoid, and what each of them means.
+
+// Inside the package, each different symbol is known by a number.
+pub type Code = Size
+
+pub type BlockSize = Size where it >= 1
+pub type Times = Size where it >= 2
+
+// The block lengths that a pattern applies to, including both ends.
+pub data Blocks { shortest: BlockSize, longest: BlockSize } where shortest <= longest
+
+pub type Pattern =
+  // A block played twice in a row, as in `abc abc`.
+  | repeat(Blocks)
+  // A block played this many times in a row, as in `ab ab ab` for 3.
+  | repeat_times(Times, Blocks)
+
+// These definitions are what the claims in the other modules are about. They never run.
+
+// Whether the whole stretch is an instance of the pattern.
+pub spec fn matches(pattern: Pattern, stretch: [Code]) -> Bool {
+  match pattern {
+    :repeat(blocks) => is_repeat(stretch, 2, blocks)
+    :repeat_times(times, blocks) => is_repeat(stretch, times, blocks)
+  }
+}
+
+pub spec fn is_repeat(stretch: [Code], times: Times, blocks: Blocks) -> Bool {
+  block = stretch.size / times
+  blocks.shortest <= block <= blocks.longest
+    and stretch.size == block * times
+    and every at in block..stretch.size { stretch[at] == stretch[at - block] }
+}
+
+// Whether no stretch of the sequence is an instance of any of the patterns.
+pub spec fn is_clean(codes: [Code], patterns: [Pattern]) -> Bool {
+  every pattern in patterns {
+    every end in 0..=codes.size {
+      every start in 0..end { not matches(pattern, codes[start..end]) }
+    }
+  }
+}

@@ -1,0 +1,49 @@
+// A slow, plain version of the package, written from the spec's words. It calls none of the
+// package's code.
+import unstutter { Blocks, Pattern, Violation }
+
+// With so few symbols and such short blocks, generated sequences are full of patterns.
+pub type Note = a | b | c | d
+pub type Small = Int where 0 <= it <= 3
+pub type Kind = repeat | repeat_times(Small)
+pub data Rule { kind: Kind, skipped: Small, spread: Small }
+
+pub fn Rule.pattern(self) -> Pattern {
+  blocks = Blocks { shortest: 1 + @skipped, longest: 1 + @skipped + @spread }
+  match @kind {
+    :repeat => :repeat(blocks)
+    :repeat_times(extra) => :repeat_times(2 + extra, blocks)
+  }
+}
+
+fn is_played(stretch: [Note], times: Int, blocks: Blocks) -> Bool {
+  for size in blocks.shortest..=min(blocks.longest, stretch.size) {
+    var played = List<Note>()
+    for _ in 0..times { played.extend(stretch[..size]) }
+    if played == stretch { return true }
+  }
+
+  false
+}
+
+fn is_instance(stretch: [Note], pattern: Pattern) -> Bool {
+  match pattern {
+    :repeat(blocks) => is_played(stretch, 2, blocks)
+    :repeat_times(times, blocks) => is_played(stretch, times, blocks)
+  }
+}
+
+pub fn violations(notes: [Note], avoid: [Pattern]) -> List<Violation> {
+  var found = List<Violation>()
+  for end in 1..=notes.size {
+    for index, pattern in avoid {
+      for start in reverse 0..end {
+        if is_instance(notes[start..end], pattern) {
+          found.push(Violation { pattern: index, start, end })
+        }
+      }
+    }
+  }
+
+  found
+}
