@@ -1,6 +1,6 @@
 // Looks for patterns at the very end of a sequence, which is the only place where a new symbol can
 // make one.
-import ./patterns { Blocks, Code, Pattern, Times, is_repeat, matches }
+import ./patterns { Blocks, Code, Pattern, Times, is_mirror, is_repeat, matches }
 
 // Returns where the shortest instance of the pattern that ends the sequence starts, counting only
 // those that start before `before`.
@@ -14,6 +14,7 @@ pub fn find_ending(codes: [Code], pattern: Pattern, before: Size) -> Size? {
   match pattern {
     :repeat(blocks) => find_repeat(codes, 2, blocks, before)
     :repeat_times(times, blocks) => find_repeat(codes, times, blocks, before)
+    :mirror(blocks) => find_mirror(codes, blocks, before)
   }
 }
 
@@ -37,4 +38,24 @@ fn find_repeat(codes: [Code], times: Times, blocks: Blocks, before: Size) -> Siz
   }
 
   none
+}
+
+fn find_mirror(codes: [Code], blocks: Blocks, before: Size) -> Size? {
+  require before <= codes.size
+  claim if result is some(start) { start < before and is_mirror(codes[start..], blocks) }
+  claim every start in 0..before {
+    if is_mirror(codes[start..], blocks) { result is some(found) and start <= found }
+  }
+
+  earliest = max(0, codes.size - 2 * blocks.longest - 1)
+  latest = min(before - 1, codes.size - 2 * blocks.shortest)
+  for start in reverse earliest..latest + 1 {
+    if is_palindrome(codes[start..]) { return start }
+  }
+
+  none
+}
+
+fn is_palindrome(stretch: [Code]) -> Bool {
+  every at in 0..stretch.size / 2 { stretch[at] == stretch[stretch.size - 1 - at] }
 }

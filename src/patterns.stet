@@ -14,6 +14,8 @@ pub type Pattern =
   | repeat(Blocks)
   // A block played this many times in a row, as in `ab ab ab` for 3.
   | repeat_times(Times, Blocks)
+  // A block and then its reverse, with at most one symbol between them: `ab ba` or `ab c ba`.
+  | mirror(Blocks)
 
 // These definitions are what the claims in the other modules are about. They never run.
 
@@ -22,6 +24,7 @@ pub spec fn matches(pattern: Pattern, stretch: [Code]) -> Bool {
   match pattern {
     :repeat(blocks) => is_repeat(stretch, 2, blocks)
     :repeat_times(times, blocks) => is_repeat(stretch, times, blocks)
+    :mirror(blocks) => is_mirror(stretch, blocks)
   }
 }
 
@@ -30,6 +33,12 @@ pub spec fn is_repeat(stretch: [Code], times: Times, blocks: Blocks) -> Bool {
   blocks.shortest <= block <= blocks.longest
     and stretch.size == block * times
     and every at in block..stretch.size { stretch[at] == stretch[at - block] }
+}
+
+pub spec fn is_mirror(stretch: [Code], blocks: Blocks) -> Bool {
+  block = stretch.size / 2
+  blocks.shortest <= block <= blocks.longest
+    and every at in 0..block { stretch[at] == stretch[stretch.size - 1 - at] }
 }
 
 // Whether no stretch of the sequence is an instance of any of the patterns.

@@ -5,7 +5,7 @@ import unstutter { Blocks, Pattern, Violation }
 // With so few symbols and such short blocks, generated sequences are full of patterns.
 pub type Note = a | b | c | d
 pub type Small = Int where 0 <= it <= 3
-pub type Kind = repeat | repeat_times(Small)
+pub type Kind = repeat | repeat_times(Small) | mirror
 pub data Rule { kind: Kind, skipped: Small, spread: Small }
 
 pub fn Rule.pattern(self) -> Pattern {
@@ -13,6 +13,7 @@ pub fn Rule.pattern(self) -> Pattern {
   match @kind {
     :repeat => :repeat(blocks)
     :repeat_times(extra) => :repeat_times(2 + extra, blocks)
+    :mirror => :mirror(blocks)
   }
 }
 
@@ -26,10 +27,15 @@ fn is_played(stretch: [Note], times: Int, blocks: Blocks) -> Bool {
   false
 }
 
+fn half_fits(stretch: [Note], blocks: Blocks) -> Bool {
+  blocks.shortest <= stretch.size / 2 <= blocks.longest
+}
+
 fn is_instance(stretch: [Note], pattern: Pattern) -> Bool {
   match pattern {
     :repeat(blocks) => is_played(stretch, 2, blocks)
     :repeat_times(times, blocks) => is_played(stretch, times, blocks)
+    :mirror(blocks) => half_fits(stretch, blocks) and stretch.reversed() == stretch
   }
 }
 

@@ -23,6 +23,13 @@ test "a block can be allowed twice, but not three times" {
   expect found_in("aaababab", :repeat_times(3, up_to(2))) == ["aaa", "ababab"]
 }
 
+test "a mirror reads the same both ways, with or without a middle symbol" {
+  expect found_in("xabbay", :mirror(up_to(3))) == ["bb", "abba"]
+  expect found_in("racecar", :mirror(up_to(2))) == ["cec", "aceca"]
+  expect found_in("racecar", :mirror(between(3, 3))) == ["racecar"]
+  expect found_in("abxyba", :mirror(up_to(3))).is_empty()
+}
+
 test "a violation says which pattern it breaks, and where" {
   drill: List<Text> = ["jab", "hook", "jab", "hook", "hook"]
   avoid: List<Pattern> = [:repeat(up_to(1)), :repeat(between(2, 2))]
@@ -36,6 +43,7 @@ test "empty input and the largest settings are fine" {
   expect found_in("", :repeat(up_to(huge))).is_empty()
   expect found_in("abab", :repeat(up_to(huge))) == ["abab"]
   expect found_in("aaaa", :repeat_times(huge, between(huge, huge))).is_empty()
+  expect found_in("aba", :mirror(up_to(huge))) == ["aba"]
   expect first_violation([1, 1], []) is none
 }
 
@@ -49,7 +57,7 @@ test "it finds what the model finds" (notes: List<Note>, rules: List<Rule>) {
 
 test "it agrees with the model on every sequence of eight notes out of three" {
   blocks = each(up_to(4), between(2, 3))
-  avoid: List<Pattern> = [:repeat(blocks), :repeat_times(3, blocks)]
+  avoid: List<Pattern> = [:repeat(blocks), :repeat_times(3, blocks), :mirror(blocks)]
   for number in 0..3.pow(8) {
     notes = List.filled_by(8, place => Note.all[number / 3.pow(place) % 3])
     expect find_violations(notes, avoid) == model.violations(notes, avoid)
