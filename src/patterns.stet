@@ -16,6 +16,8 @@ pub type Pattern =
   | repeat_times(Times, Blocks)
   // A block and then its reverse, with at most one symbol between them: `ab ba` or `ab c ba`.
   | mirror(Blocks)
+  // A block and then the same symbols in any order, as in `abc cab` or `abc abc`.
+  | rearrangement(Blocks)
 
 // These definitions are what the claims in the other modules are about. They never run.
 
@@ -25,6 +27,7 @@ pub spec fn matches(pattern: Pattern, stretch: [Code]) -> Bool {
     :repeat(blocks) => is_repeat(stretch, 2, blocks)
     :repeat_times(times, blocks) => is_repeat(stretch, times, blocks)
     :mirror(blocks) => is_mirror(stretch, blocks)
+    :rearrangement(blocks) => is_rearrangement(stretch, blocks)
   }
 }
 
@@ -39,6 +42,13 @@ pub spec fn is_mirror(stretch: [Code], blocks: Blocks) -> Bool {
   block = stretch.size / 2
   blocks.shortest <= block <= blocks.longest
     and every at in 0..block { stretch[at] == stretch[stretch.size - 1 - at] }
+}
+
+pub spec fn is_rearrangement(stretch: [Code], blocks: Blocks) -> Bool {
+  block = stretch.size / 2
+  blocks.shortest <= block <= blocks.longest
+    and stretch.size == 2 * block
+    and is_permutation(stretch[..block], stretch[block..])
 }
 
 // Whether no stretch of the sequence is an instance of any of the patterns.

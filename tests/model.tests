@@ -5,7 +5,7 @@ import unstutter { Blocks, Pattern, Violation }
 // With so few symbols and such short blocks, generated sequences are full of patterns.
 pub type Note = a | b | c | d
 pub type Small = Int where 0 <= it <= 3
-pub type Kind = repeat | repeat_times(Small) | mirror
+pub type Kind = repeat | repeat_times(Small) | mirror | rearrangement
 pub data Rule { kind: Kind, skipped: Small, spread: Small }
 
 pub fn Rule.pattern(self) -> Pattern {
@@ -14,6 +14,7 @@ pub fn Rule.pattern(self) -> Pattern {
     :repeat => :repeat(blocks)
     :repeat_times(extra) => :repeat_times(2 + extra, blocks)
     :mirror => :mirror(blocks)
+    :rearrangement => :rearrangement(blocks)
   }
 }
 
@@ -31,11 +32,17 @@ fn half_fits(stretch: [Note], blocks: Blocks) -> Bool {
   blocks.shortest <= stretch.size / 2 <= blocks.longest
 }
 
+fn tally(notes: [Note]) -> List<Int> { Note.all.map(note => notes.count(other => other == note)) }
+
 fn is_instance(stretch: [Note], pattern: Pattern) -> Bool {
   match pattern {
     :repeat(blocks) => is_played(stretch, 2, blocks)
     :repeat_times(times, blocks) => is_played(stretch, times, blocks)
     :mirror(blocks) => half_fits(stretch, blocks) and stretch.reversed() == stretch
+    :rearrangement(blocks) => {
+      half = stretch.size / 2
+      half_fits(stretch, blocks) and tally(stretch[..half]) == tally(stretch[half..])
+    }
   }
 }
 

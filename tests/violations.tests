@@ -30,6 +30,13 @@ test "a mirror reads the same both ways, with or without a middle symbol" {
   expect found_in("abxyba", :mirror(up_to(3))).is_empty()
 }
 
+test "a rearrangement has the same symbols, as many times each, in any order" {
+  expect found_in("abcbac", :rearrangement(up_to(3))) == ["abcbac"]
+  expect found_in("abcabc", :rearrangement(up_to(3))) == ["abcabc"]
+  expect found_in("abcbac", :rearrangement(up_to(2))).is_empty()
+  expect found_in("aababb", :rearrangement(between(3, 3))).is_empty()
+}
+
 test "a violation says which pattern it breaks, and where" {
   drill: List<Text> = ["jab", "hook", "jab", "hook", "hook"]
   avoid: List<Pattern> = [:repeat(up_to(1)), :repeat(between(2, 2))]
@@ -44,6 +51,7 @@ test "empty input and the largest settings are fine" {
   expect found_in("abab", :repeat(up_to(huge))) == ["abab"]
   expect found_in("aaaa", :repeat_times(huge, between(huge, huge))).is_empty()
   expect found_in("aba", :mirror(up_to(huge))) == ["aba"]
+  expect found_in("abab", :rearrangement(up_to(huge))) == ["abab"]
   expect first_violation([1, 1], []) is none
 }
 
@@ -57,7 +65,12 @@ test "it finds what the model finds" (notes: List<Note>, rules: List<Rule>) {
 
 test "it agrees with the model on every sequence of eight notes out of three" {
   blocks = each(up_to(4), between(2, 3))
-  avoid: List<Pattern> = [:repeat(blocks), :repeat_times(3, blocks), :mirror(blocks)]
+  avoid: List<Pattern> = [
+    :repeat(blocks),
+    :repeat_times(3, blocks),
+    :mirror(blocks),
+    :rearrangement(blocks),
+  ]
   for number in 0..3.pow(8) {
     notes = List.filled_by(8, place => Note.all[number / 3.pow(place) % 3])
     expect find_violations(notes, avoid) == model.violations(notes, avoid)
