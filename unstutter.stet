@@ -10,7 +10,7 @@ pub type Times = patterns.Times
 
 pub type BlockSize = patterns.BlockSize
 pub type Blocks = patterns.Blocks
-pub type Pattern = patterns.Pattern
+pub type Pattern<T: Owned> = patterns.Pattern<T>
 pub type Violation = violations.Violation
 
 // Blocks of 1 to `longest` symbols.
@@ -25,13 +25,16 @@ pub fn between(shortest: BlockSize, longest: BlockSize) -> Blocks {
 
 // Returns every instance of the patterns in a sequence, including those that overlap. They're in
 // order of where they end, then of pattern, and then shortest first.
-pub fn find_violations<T: Key + Copy + Owned>(sequence: [T], avoid: [Pattern]) -> List<Violation> {
+pub fn find_violations<T: Key + Copy + Owned>(
+  sequence: [T],
+  avoid: [Pattern<T>],
+) -> List<Violation> {
   var codebook = Codebook<T>.new()
-  violations.find_all(codebook.encode_all(sequence), avoid)
+  violations.find_all(codebook.encode_all(sequence), codebook.encode_patterns(avoid))
 }
 
 // Returns the first violation that `find_violations` would, or none if the sequence is clean.
-pub fn first_violation<T: Key + Copy + Owned>(sequence: [T], avoid: [Pattern]) -> Violation? {
+pub fn first_violation<T: Key + Copy + Owned>(sequence: [T], avoid: [Pattern<T>]) -> Violation? {
   var codebook = Codebook<T>.new()
-  violations.find_first(codebook.encode_all(sequence), avoid)
+  violations.find_first(codebook.encode_all(sequence), codebook.encode_patterns(avoid))
 }

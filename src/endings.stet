@@ -4,7 +4,7 @@ import ./patterns { Blocks, Code, Pattern, Times, is_mirror, is_rearrangement, i
 
 // Returns where the shortest instance of the pattern that ends the sequence starts, counting only
 // those that start before `before`.
-pub fn find_ending(codes: [Code], pattern: Pattern, before: Size) -> Size? {
+pub fn find_ending(codes: [Code], pattern: Pattern<Code>, before: Size) -> Size? {
   require before <= codes.size
   claim if result is some(start) { start < before and matches(pattern, codes[start..]) }
   claim every start in 0..before {
@@ -16,7 +16,13 @@ pub fn find_ending(codes: [Code], pattern: Pattern, before: Size) -> Size? {
     :repeat_times(times, blocks) => find_repeat(codes, times, blocks, before)
     :mirror(blocks) => find_mirror(codes, blocks, before)
     :rearrangement(blocks) => find_rearrangement(codes, blocks, before)
+    :phrase(phrase) => find_phrase(codes, phrase, before)
   }
+}
+
+fn find_phrase(codes: [Code], phrase: [Code], before: Size) -> Size? {
+  start = codes.size - phrase.size
+  if codes.ends_with(phrase) and start < before { start } else { none }
 }
 
 fn find_repeat(codes: [Code], times: Times, blocks: Blocks, before: Size) -> Size? {

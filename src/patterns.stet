@@ -9,7 +9,7 @@ pub type Times = Size where it >= 2
 // The block lengths that a pattern applies to, including both ends.
 pub data Blocks { shortest: BlockSize, longest: BlockSize } where shortest <= longest
 
-pub type Pattern =
+pub type Pattern<T: Owned> =
   // A block played twice in a row, as in `abc abc`.
   | repeat(Blocks)
   // A block played this many times in a row, as in `ab ab ab` for 3.
@@ -18,16 +18,19 @@ pub type Pattern =
   | mirror(Blocks)
   // A block and then the same symbols in any order, as in `abc cab` or `abc abc`.
   | rearrangement(Blocks)
+  // Exactly these symbols in a row. An empty phrase forbids nothing.
+  | phrase(List<T>)
 
 // These definitions are what the claims in the other modules are about. They never run.
 
 // Whether the whole stretch is an instance of the pattern.
-pub spec fn matches(pattern: Pattern, stretch: [Code]) -> Bool {
+pub spec fn matches(pattern: Pattern<Code>, stretch: [Code]) -> Bool {
   match pattern {
     :repeat(blocks) => is_repeat(stretch, 2, blocks)
     :repeat_times(times, blocks) => is_repeat(stretch, times, blocks)
     :mirror(blocks) => is_mirror(stretch, blocks)
     :rearrangement(blocks) => is_rearrangement(stretch, blocks)
+    :phrase(phrase) => stretch == phrase
   }
 }
 
@@ -52,7 +55,7 @@ pub spec fn is_rearrangement(stretch: [Code], blocks: Blocks) -> Bool {
 }
 
 // Whether no stretch of the sequence is an instance of any of the patterns.
-pub spec fn is_clean(codes: [Code], patterns: [Pattern]) -> Bool {
+pub spec fn is_clean(codes: [Code], patterns: [Pattern<Code>]) -> Bool {
   every pattern in patterns {
     every end in 0..=codes.size {
       every start in 0..end { not matches(pattern, codes[start..end]) }

@@ -5,13 +5,13 @@ import ./patterns { Code, Pattern, is_clean, matches }
 // Says that `sequence[start..end]` is an instance of the pattern at index `pattern` in your list.
 pub data Violation { pattern: Size, start: Size, end: Size }
 
-pub spec fn Violation.is_real(self, codes: [Code], patterns: [Pattern]) -> Bool {
+pub spec fn Violation.is_real(self, codes: [Code], patterns: [Pattern<Code>]) -> Bool {
   @pattern < patterns.size
     and @start < @end <= codes.size
     and matches(patterns[@pattern], codes[@start..@end])
 }
 
-pub fn find_first(codes: [Code], patterns: [Pattern]) -> Violation? {
+pub fn find_first(codes: [Code], patterns: [Pattern<Code>]) -> Violation? {
   claim (result is none) == is_clean(codes, patterns)
   claim if result is some(violation) { violation.is_real(codes, patterns) }
 
@@ -26,7 +26,7 @@ pub fn find_first(codes: [Code], patterns: [Pattern]) -> Violation? {
   none
 }
 
-pub fn find_all(codes: [Code], patterns: [Pattern]) -> List<Violation> {
+pub fn find_all(codes: [Code], patterns: [Pattern<Code>]) -> List<Violation> {
   claim every violation: Violation { result.has(violation) == violation.is_real(codes, patterns) }
 
   var found = List<Violation>()

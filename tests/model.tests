@@ -5,16 +5,17 @@ import unstutter { Blocks, Pattern, Violation }
 // With so few symbols and such short blocks, generated sequences are full of patterns.
 pub type Note = a | b | c | d
 pub type Small = Int where 0 <= it <= 3
-pub type Kind = repeat | repeat_times(Small) | mirror | rearrangement
+pub type Kind = repeat | repeat_times(Small) | mirror | rearrangement | phrase(List<Note>)
 pub data Rule { kind: Kind, skipped: Small, spread: Small }
 
-pub fn Rule.pattern(self) -> Pattern {
+pub fn Rule.pattern(self) -> Pattern<Note> {
   blocks = Blocks { shortest: 1 + @skipped, longest: 1 + @skipped + @spread }
   match @kind {
     :repeat => :repeat(blocks)
     :repeat_times(extra) => :repeat_times(2 + extra, blocks)
     :mirror => :mirror(blocks)
     :rearrangement => :rearrangement(blocks)
+    :phrase(notes) => :phrase(notes.first_items(1 + @spread))
   }
 }
 
@@ -34,7 +35,7 @@ fn half_fits(stretch: [Note], blocks: Blocks) -> Bool {
 
 fn tally(notes: [Note]) -> List<Int> { Note.all.map(note => notes.count(other => other == note)) }
 
-fn is_instance(stretch: [Note], pattern: Pattern) -> Bool {
+fn is_instance(stretch: [Note], pattern: Pattern<Note>) -> Bool {
   match pattern {
     :repeat(blocks) => is_played(stretch, 2, blocks)
     :repeat_times(times, blocks) => is_played(stretch, times, blocks)
@@ -43,10 +44,11 @@ fn is_instance(stretch: [Note], pattern: Pattern) -> Bool {
       half = stretch.size / 2
       half_fits(stretch, blocks) and tally(stretch[..half]) == tally(stretch[half..])
     }
+    :phrase(notes) => stretch == notes
   }
 }
 
-pub fn violations(notes: [Note], avoid: [Pattern]) -> List<Violation> {
+pub fn violations(notes: [Note], avoid: [Pattern<Note>]) -> List<Violation> {
   var found = List<Violation>()
   for end in 1..=notes.size {
     for index, pattern in avoid {

@@ -2,7 +2,7 @@ import unstutter { Pattern, Violation, between, find_violations, first_violation
 import ./model { Note, Rule }
 
 // The stretches of a word that are instances of the pattern.
-fn found_in(word: Str, pattern: Pattern) -> List<Text> {
+fn found_in(word: Str, pattern: Pattern<Char>) -> List<Text> {
   find_violations(word.char_list(), [pattern]).map(found => "{word[found.start..found.end]}")
 }
 
@@ -37,9 +37,15 @@ test "a rearrangement has the same symbols, as many times each, in any order" {
   expect found_in("aababb", :rearrangement(between(3, 3))).is_empty()
 }
 
+test "a phrase is found wherever it appears, and an empty one nowhere" {
+  expect found_in("banana", :phrase("ana".char_list())) == ["ana", "ana"]
+  expect found_in("banana", :phrase("anz".char_list())).is_empty()
+  expect found_in("banana", :phrase([])).is_empty()
+}
+
 test "a violation says which pattern it breaks, and where" {
   drill: List<Text> = ["jab", "hook", "jab", "hook", "hook"]
-  avoid: List<Pattern> = [:repeat(up_to(1)), :repeat(between(2, 2))]
+  avoid: List<Pattern<Text>> = [:repeat(up_to(1)), :repeat(between(2, 2))]
   first = Violation { pattern: 1, start: 0, end: 4 }
   expect find_violations(drill, avoid) == [first, Violation { pattern: 0, start: 3, end: 5 }]
   expect first_violation(drill, avoid) == first
@@ -65,7 +71,7 @@ test "it finds what the model finds" (notes: List<Note>, rules: List<Rule>) {
 
 test "it agrees with the model on every sequence of eight notes out of three" {
   blocks = each(up_to(4), between(2, 3))
-  avoid: List<Pattern> = [
+  avoid: List<Pattern<Note>> = [
     :repeat(blocks),
     :repeat_times(3, blocks),
     :mirror(blocks),
