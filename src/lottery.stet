@@ -1,0 +1,96 @@
+// Draws a code by weight, leaving out those that have been ruled out.
+import ./patterns { Code }
+
+// A set of codes, in ascending order. An empty one takes no memory, however many symbols there are.
+pub type CodeSet { pub readonly codes: List<Code> }
+  claim every j in 0..@codes.size {
+    every i in 0..j { @codes[i] < @codes[j] }
+  }
+
+pub fn CodeSet.new() -> CodeSet { CodeSet { codes: [] } }
+
+pub fn CodeSet.add(edit self, code: Code) {
+  claim every other: Code {
+    @codes.has(other) == (other == code or (old @codes).has(other))
+  }
+
+  at = @codes.partition_point(other => other < code)
+  if @codes.get(at) != code { @codes.insert(at, code) }
+}
+
+// Each code holds as many tickets as its weight: those in `bounds[code]..bounds[code + 1]`.
+pub type Lottery { bounds: List<Int> }
+  claim @bounds.size >= 1 and @bounds[0] == 0
+  claim every j in 0..@bounds.size {
+    every i in 0..j { @bounds[i] <= @bounds[j] }
+  }
+
+pub spec fn Lottery.offers(self, code: Int) -> Bool {
+  0 <= code < @bounds.size - 1 and @bounds[code] < @bounds[code + 1]
+}
+
+pub fn Lottery.new(weights: [u32]) -> Lottery {
+  claim every code: Code {
+    result.offers(code) == (code < weights.size and weights[code] > 0)
+  }
+
+  var bounds: List<Int> = [0]
+  for code, weight in weights { bounds.push(bounds[code] + weight) }
+  Lottery { bounds }
+}
+
+// Picks among the codes that are left, or returns none if there aren't any. As `number` counts up,
+// each is picked as often as its weight says.
+pub fn Lottery.draw(self, number: u64, ruled_out: CodeSet) -> Code? {
+  proved require every code in ruled_out.codes { @offers(code) }
+  claim if result is some(code) { @offers(code) and not ruled_out.codes.has(code) }
+  claim if result is none {
+    every code: Code { not @offers(code) or ruled_out.codes.has(code) }
+  }
+
+  tickets = @tickets_left(ruled_out)
+  if tickets == 0 { return none }
+
+  // This numbers only the tickets that are left, so it has to step over the others.
+  var ticket = Int(number % u64(tickets))
+  for at, code in ruled_out.codes {
+    invariant ticket >= 0
+    invariant ticket + ruled_out.codes[at..].sum(other => @weight(other)) < @total()
+    invariant every passed in ruled_out.codes[..at] {
+      ticket < @bounds[passed] or ticket >= @bounds[passed + 1]
+    }
+
+    if ticket >= @bounds[code] { ticket += @weight(code) }
+  }
+
+  @bounds.partition_point(bound => bound <= ticket) - 1
+}
+
+fn Lottery.tickets_left(self, ruled_out: CodeSet) -> Int {
+  proved require every code in ruled_out.codes { @offers(code) }
+  claim result == @total() - ruled_out.codes.sum(code => @weight(code))
+  claim result >= 0
+  claim if result == 0 {
+    every code: Code { not @offers(code) or ruled_out.codes.has(code) }
+  }
+
+  // Add up the gaps between the codes that are ruled out.
+  var tickets = 0, gap_start = 0
+  for at, code in ruled_out.codes {
+    invariant gap_start == if at == 0 { 0 } else { ruled_out.codes[at - 1] + 1 }
+    invariant tickets >= 0
+    invariant tickets == @bounds[gap_start] - ruled_out.codes[..at].sum(other => @weight(other))
+    invariant if tickets == 0 {
+      every other in 0..gap_start { not @offers(other) or ruled_out.codes.has(other) }
+    }
+
+    tickets += @bounds[code] - @bounds[gap_start]
+    gap_start = code + 1
+  }
+
+  tickets + (@total() - @bounds[gap_start])
+}
+
+fn Lottery.total(self) -> Int { @bounds[@bounds.size - 1] }
+
+fn Lottery.weight(self, code: Code) -> Int { @bounds[code + 1] - @bounds[code] }
