@@ -21,6 +21,16 @@ pub type Pattern<T: Owned> =
   // Exactly these symbols in a row. An empty phrase forbids nothing.
   | phrase(List<T>)
 
+// The most symbols that an instance of the pattern can span.
+pub fn longest_span(pattern: Pattern<Code>) -> i128 {
+  match pattern {
+    :repeat(blocks) | :rearrangement(blocks) => 2 * blocks.longest
+    :repeat_times(times, blocks) => i128(times) * blocks.longest
+    :mirror(blocks) => 2 * blocks.longest + 1
+    :phrase(phrase) => phrase.size
+  }
+}
+
 // These definitions are what the claims in the other modules are about. They never run.
 
 // Whether the whole stretch is an instance of the pattern.

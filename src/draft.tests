@@ -1,0 +1,34 @@
+import ./patterns { Blocks }
+
+const threes = Blocks { shortest: 3, longest: 3 }
+
+test "a released code can't be erased, and still counts toward patterns" {
+  var draft = Draft.new([:phrase([1, 1])])
+  expect draft.try_push(1) and draft.try_push(2)
+  draft.release()
+  expect draft.pop() == 2
+  expect draft.pop() is none
+  expect not draft.try_push(1)
+  expect draft.open().is_empty()
+}
+
+test "it forgets old codes, but none that a pattern can reach" {
+  cases: List<(Pattern<Code>, List<Code>)> = [
+    (:repeat(threes), [1, 2, 3, 1, 2, 3]),
+    (:repeat_times(3, threes), [1, 2, 3, 1, 2, 3, 1, 2, 3]),
+    (:mirror(threes), [1, 2, 3, 4, 3, 2, 1]),
+    (:rearrangement(threes), [1, 2, 3, 2, 3, 1]),
+    (:phrase([1, 2, 3, 4]), [1, 2, 3, 4]),
+  ]
+
+  (pattern, instance) = cases[each(0..5)]
+  lead_in = List.filled_by(each(0..60), at => Code(100 + at))
+  var draft = Draft.new([pattern])
+  for code in lead_in + instance[..instance.size - 1] {
+    expect draft.try_push(code)
+    draft.release()
+    expect draft.window.size <= 2 * instance.size
+  }
+
+  expect not draft.try_push(instance[instance.size - 1])
+}
