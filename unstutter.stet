@@ -2,8 +2,12 @@
 
 pub module
 
+import random { Rng }
 import ./src/codebook { Codebook }
+import ./src/draft { Draft }
+import ./src/lottery { Lottery }
 import ./src/patterns
+import ./src/search { Search }
 import ./src/violations
 
 pub type Times = patterns.Times
@@ -11,6 +15,7 @@ pub type Times = patterns.Times
 pub type BlockSize = patterns.BlockSize
 pub type Blocks = patterns.Blocks
 pub type Pattern<T: Owned> = patterns.Pattern<T>
+pub type Stuck = search.Stuck
 pub type Violation = violations.Violation
 
 // Blocks of 1 to `longest` symbols.
@@ -22,6 +27,71 @@ pub fn between(shortest: BlockSize, longest: BlockSize) -> Blocks {
 
   Blocks { shortest, longest }
 }
+
+// A symbol's chance of being tried is its share of the weights. One of weight 0 is never played.
+pub data Weighted<T: Owned> { symbol: T, weight: u32 }
+
+// Gives each symbol the same weight.
+pub fn evenly<T: Copy + Owned>(symbols: [T]) -> List<Weighted<T>> {
+  symbols.map(symbol => Weighted { symbol, weight: 1 })
+}
+
+pub type SetupError =
+  // No symbol has a weight above 0.
+  | no_symbols
+  // The symbol at this index was listed earlier too, so it isn't clear which weight was meant.
+  | duplicate_symbol(Size)
+
+pub SetupError is Shown {
+  fn text(self) -> LogLine {
+    match self {
+      :no_symbols => "no symbol has a weight above 0"
+      :duplicate_symbol(index) => "the symbol at index {index} is listed twice"
+    }
+  }
+}
+
+// Grows a sequence that has none of the patterns. The sequence is the symbols that have been
+// released, which are final, followed by `tail()`, which may still be rewritten.
+pub type Grower<T: Key + Copy + Owned> { symbols: List<T>, search: Search }
+
+// The last `tail_size` symbols stay revisable. A longer tail gets stuck less often, but releases
+// later, and can take exponentially longer to search.
+pub fn Grower.new(symbols: [Weighted<T>], avoid: [Pattern<T>], tail_size: Size) -> Grower<T>
+    fails SetupError {
+  if symbols.all(entry => entry.weight == 0) { fail :no_symbols }
+
+  // These are encoded first, so that a symbol's code is its index.
+  var codebook = Codebook<T>.new()
+  for index, entry in symbols {
+    if codebook.encode(entry.symbol) != index { fail :duplicate_symbol(index) }
+  }
+
+  lottery = Lottery.new(symbols.map(entry => entry.weight))
+  draft = Draft.new(codebook.encode_patterns(avoid))
+  Grower {
+    symbols: symbols.map(entry => entry.symbol),
+    search: Search.new(lottery, draft, tail_size),
+  }
+}
+
+// Grows the sequence until a symbol leaves the tail, and returns that symbol.
+pub fn Grower.next(edit self, edit rng: Rng) -> T fails Stuck {
+  loop {
+    if @step(rng.next()) is some(symbol) { return symbol }
+  }
+}
+
+// Tries one symbol or erases one, and returns a symbol if that released one. Use it in place of
+// `next` to bring your own random numbers, or to stop a long search and carry on later. The numbers
+// should be spread evenly over a range that's much larger than the sum of the weights.
+pub fn Grower.step(edit self, number: u64) -> T? fails Stuck {
+  code = try @search.step(number)
+  @symbols[code]
+}
+
+// The symbols that follow those released. They always make a valid ending, even when it's stuck.
+pub fn Grower.tail(self) -> List<T> { @search.tail.map(code => @symbols[code]) }
 
 // Returns every instance of the patterns in a sequence, including those that overlap. They're in
 // order of where they end, then of pattern, and then shortest first.

@@ -62,3 +62,14 @@ pub fn violations(notes: [Note], avoid: [Pattern<Note>]) -> List<Violation> {
 
   found
 }
+
+// Whether `count` more notes from the alphabet can follow these, with no violation anywhere.
+pub fn can_continue(notes: [Note], count: Size, alphabet: [Note], avoid: [Pattern<Note>]) -> Bool {
+  if not violations(notes, avoid).is_empty() { return false }
+  if count == 0 { return true }
+  for note in alphabet {
+    if can_continue(notes + [note], count - 1, alphabet, avoid) { return true }
+  }
+
+  false
+}

@@ -1,0 +1,133 @@
+import random
+import unstutter { Grower, Pattern, Stuck, Weighted, between, evenly, first_violation, up_to }
+import ./model { Note, Rule, Small }
+
+fn play(edit grower: Grower<Char>, count: Size, seed: Int) -> List<Char> {
+  var rng = random.new(seed)
+  List.filled_by(count, _ => grower.next(edit rng))
+}
+
+test "three symbols go on without a repeat, and a seed decides how" {
+  avoid: List<Pattern<Char>> = [:repeat(up_to(20))]
+  var first = Grower<Char>.new(evenly("abc".char_list()), avoid, tail_size: 40)
+  var same = copy first, other = copy first
+  played = play(edit first, 2000, seed: 1)
+  expect first_violation(played + first.tail(), avoid) is none
+  expect play(edit same, 2000, seed: 1) == played
+  expect play(edit other, 2000, seed: 2) != played
+}
+
+test "two symbols get stuck after three, and keep them" {
+  var grower = Grower<Char>.new(evenly("ab".char_list()), [:repeat(up_to(2))], tail_size: 2)
+  var rng = random.new(each(0..8))
+  first = grower.next(edit rng)
+  second: Char = if first == 'a' { 'b' } else { 'a' }
+  for _ in 0..2 {
+    expect grower.next(edit rng) fails Stuck {}
+    expect grower.tail() == [second, first]
+  }
+}
+
+test "with nothing to avoid, symbols are played in proportion to their weights" {
+  symbols: List<Weighted<Char>> = [
+    Weighted { symbol: 'a', weight: 3 },
+    Weighted { symbol: 'b', weight: 0 },
+    Weighted { symbol: 'c', weight: 1 },
+  ]
+
+  var grower = Grower<Char>.new(symbols, [], tail_size: 4)
+  played = play(edit grower, 10_000, seed: 1)
+  expect 7350 < played.count(symbol => symbol == 'a') < 7650
+  expect not played.has('b')
+}
+
+test "a very rare symbol is found at once when nothing else fits" {
+  symbols: List<Weighted<Char>> = [
+    Weighted { symbol: 'a', weight: u32.max_value() },
+    Weighted { symbol: 'b', weight: 1 },
+  ]
+
+  var grower = Grower<Char>.new(symbols, [:repeat(up_to(1))], tail_size: 0)
+  expect grower.step(0) == 'a'
+  expect grower.step(0) is none
+  expect grower.step(0) == 'b'
+}
+
+test "the largest settings are fine" {
+  huge = 1 << 56
+  avoid: List<Pattern<Char>> = [:repeat_times(huge, up_to(huge)), :mirror(between(2, huge))]
+  var grower = Grower<Char>.new(evenly("abc".char_list()), avoid, tail_size: huge)
+  while grower.tail().size < 50 { expect grower.step(u64.max_value()) is none }
+  expect first_violation(grower.tail(), avoid) is none
+}
+
+test "it needs a symbol to play, and one weight for each" {
+  expect Grower<Int>.new([], [], 4) fails :no_symbols
+  expect Grower<Int>.new([Weighted { symbol: 7, weight: 0 }], [], 4) fails :no_symbols
+  expect Grower<Int>.new(evenly([7, 8, 7]), [], 4) fails :duplicate_symbol(2)
+}
+
+// Grows a sequence, and holds each step against the model. Returns whether it got stuck.
+fn check_growth(
+  symbols: [Weighted<Note>],
+  avoid: [Pattern<Note>],
+  tail_size: Size,
+  seed: Int,
+) -> Bool {
+  alphabet = symbols.filter(entry => entry.weight > 0).map(entry => entry.symbol)
+  var grower = Grower<Note>.new(symbols, avoid, tail_size)
+  var rng = random.new(seed), released = List<Note>(), idle_steps = 0
+  while released.size < 24 {
+    before = released + grower.tail()
+    outcome = grower.step(rng.next()) catch _ {
+      expect released + grower.tail() == before
+      expect not model.can_continue(released, grower.tail().size + 1, alphabet, avoid)
+      return true
+    }
+
+    if outcome is some(note) { released.push(note) }
+    after = released + grower.tail()
+    expect grower.tail().size == min(after.size, tail_size)
+    if after == before {
+      // It tries and erases each way of rewriting the tail at most once.
+      idle_steps += 1
+      expect idle_steps <= 2 * (alphabet.size + 1).pow(tail_size + 1)
+      continue
+    }
+
+    idle_steps = 0
+    expect after.size == before.size + 1
+    expect after.all(note => alphabet.has(note))
+    expect model.violations(after, avoid).is_empty()
+  }
+
+  false
+}
+
+type TailSize = Size where it <= 6
+
+test "every step keeps the rules" (
+  weights: [Small; 4],
+  rules: List<Rule>,
+  tail_size: TailSize,
+  seed: Int,
+) {
+  symbols = Note.all.map(note => Weighted { symbol: note, weight: u32(weights[Int(note)]) })
+  avoid = rules.first_items(3).map(rule => rule.pattern())
+  if weights.all(weight => weight == 0) {
+    expect Grower<Note>.new(symbols, avoid, tail_size) fails :no_symbols
+  } else {
+    _ = check_growth(symbols, avoid, tail_size, seed)
+  }
+}
+
+test "the rules hold where a short tail is sometimes enough and sometimes isn't" {
+  tail_size = each(0..4)
+  var stuck = 0
+  for seed in 0..40 {
+    avoid: List<Pattern<Note>> = [:repeat(up_to(8)), :phrase([:a, :b, :a])]
+    if check_growth(evenly(Note.all[..3]), avoid, tail_size, seed) { stuck += 1 }
+  }
+
+  if tail_size < 2 { expect 0 < stuck < 40 } else { expect stuck == 0 }
+}
