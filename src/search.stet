@@ -3,6 +3,7 @@
 // The draft is the path that the search is on, and gets shorter when it backs up. The tail is the
 // longest path so far, and is only replaced by a longer one. So the caller never sees the sequence
 // shrink, and there's nothing to undo when the search is stuck or left unfinished.
+import ./dead_ends { Goal, are_dead_ends, can_reach }
 import ./draft { Draft }
 import ./lottery { CodeSet, Lottery }
 import ./patterns { Code, is_clean }
@@ -26,7 +27,7 @@ pub type Search {
   // The codes that lead nowhere, for each open place in the draft and for the next place.
   ruled_out: Deque<CodeSet>,
 }
-  claim is_clean(@released() + @tail.items(), @draft.patterns)
+  claim is_clean(@sequence(), @draft.patterns)
   claim @shared <= @draft.open().size <= @tail.size <= @tail_size
   claim @tail.items()[..@shared] == @draft.open()[..@shared]
   claim @ruled_out.size == @draft.open().size + 1
@@ -35,12 +36,13 @@ pub type Search {
   claim every place in @ruled_out.items() {
     every code in place.codes { @lottery.offers(code) }
   }
-
-pub spec fn Search.released(self) -> [Code] { @draft.released() }
+  claim are_dead_ends(@ruled_out.items(), @released(), @draft.open(), @goal())
 
 pub fn Search.new(take lottery: Lottery, take draft: Draft, tail_size: Size) -> Search {
   require draft.open().is_empty()
   claim result.released() == (old draft).released() and result.tail.size == 0
+  claim identical(result.lottery, old lottery) and result.draft.patterns == (old draft).patterns
+  claim result.tail_size == tail_size
 
   Search {
     lottery,
@@ -63,9 +65,17 @@ pub fn Search.step(edit self, number: u64) -> Code? fails Stuck {
     @released() == (old self).released()
   }
 
+  // The sequence never shrinks, and only changes in order to grow by one.
   claim @tail.size >= old @tail.size
-  claim if fails { identical(self, old self) }
+  claim @sequence() == (old self).sequence() or @sequence().size == (old self).sequence().size + 1
   claim @has_settings_of(old self)
+
+  // It's only stuck if it has to be, and then nothing changes.
+  claim if fails {
+    every codes: List<Code> { not @is_continuation(codes) }
+  }
+
+  claim if fails { identical(self, old self) }
 
   place = @draft.open().size
   code = @lottery.draw(number, @ruled_out[place]) else {
@@ -81,10 +91,12 @@ pub fn Search.step(edit self, number: u64) -> Code? fails Stuck {
   @ruled_out.push_back(CodeSet.new())
   if place < @tail.size { return none }
 
+  proof dead_ends.survive_growth(@ruled_out.items(), @released(), @draft.open(), @goal())
   rewrite(edit @tail, @shared, @draft.open())
   @shared = @tail.size
   if @tail.size <= @tail_size { return none }
 
+  proof dead_ends.survive_release(@ruled_out.items(), @released(), @draft.open(), @goal())
   @draft.release()
   @ruled_out.pop_front()
   @shared -= 1
@@ -93,6 +105,21 @@ pub fn Search.step(edit self, number: u64) -> Code? fails Stuck {
 
 // Nothing can follow the draft, so this erases its last code and rules that out.
 fn Search.back_up(edit self) fails Stuck {
+  proved require every code: Code {
+    not @lottery.offers(code) or @ruled_out[@draft.open().size].codes.has(code)
+  }
+
+  claim if fails {
+    every codes: List<Code> { not @is_continuation(codes) }
+  }
+
+  prove not can_reach(@released() + @draft.open(), @goal())
+  prove every codes: List<Code> {
+    can_reach(@released(), @goal()) or not @is_continuation(codes)
+  } by {
+    dead_ends.clean_ending_reaches(@released(), codes, @goal())
+  }
+
   erased = @draft.pop() else fail Stuck {}
   place = @draft.open().size
   @ruled_out.pop_back()
@@ -109,6 +136,23 @@ fn rewrite(edit tail: Deque<Code>, shared: Size, codes: [Code]) {
 
   while tail.size > shared { tail.pop_back() }
   for code in codes[shared..] { tail.push_back(code) }
+}
+
+// The claims above are written in terms of these definitions.
+
+// Whether `codes` could replace the tail, and make the sequence longer.
+pub spec fn Search.is_continuation(self, codes: [Code]) -> Bool {
+  codes.size > @tail.size
+    and is_clean(@released() + codes, @draft.patterns)
+    and every code in codes { @lottery.offers(code) }
+}
+
+pub spec fn Search.released(self) -> [Code] { @draft.released() }
+
+pub spec fn Search.sequence(self) -> [Code] { @released() + @tail.items() }
+
+spec fn Search.goal(self) -> Goal {
+  Goal { size: @released().size + @tail.size + 1, lottery: @lottery, patterns: @draft.patterns }
 }
 
 pub spec fn Search.has_settings_of(self, other: Search) -> Bool {
