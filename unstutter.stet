@@ -6,7 +6,7 @@ import random { Rng }
 import ./src/codebook { Codebook }
 import ./src/draft { Draft }
 import ./src/lottery { Lottery }
-import ./src/patterns
+import ./src/patterns { Code }
 import ./src/search { Search }
 import ./src/violations
 
@@ -41,12 +41,15 @@ pub type SetupError =
   | no_symbols
   // The symbol at this index was listed earlier too, so it isn't clear which weight was meant.
   | duplicate_symbol(Size)
+  // The sequence to continue already has a pattern, so no continuation of it could be valid.
+  | invalid_start(Violation)
 
 pub SetupError is Shown {
   fn text(self) -> LogLine {
     match self {
       :no_symbols => "no symbol has a weight above 0"
       :duplicate_symbol(index) => "the symbol at index {index} is listed twice"
+      :invalid_start(found) => "the start has pattern {found.pattern} at index {found.start}"
     }
   }
 }
@@ -57,8 +60,15 @@ pub type Grower<T: Key + Copy + Owned> { symbols: List<T>, search: Search }
 
 // The last `tail_size` symbols stay revisable. A longer tail gets stuck less often, but releases
 // later, and can take exponentially longer to search.
-pub fn Grower.new(symbols: [Weighted<T>], avoid: [Pattern<T>], tail_size: Size) -> Grower<T>
-    fails SetupError {
+//
+// To continue a sequence, pass it as `after`. It counts as already released, and may have symbols
+// that aren't in `symbols`.
+pub fn Grower.new(
+  symbols: [Weighted<T>],
+  avoid: [Pattern<T>],
+  tail_size: Size,
+  after: [T] = [],
+) -> Grower<T> fails SetupError {
   if symbols.all(entry => entry.weight == 0) { fail :no_symbols }
 
   // These are encoded first, so that a symbol's code is its index.
@@ -68,11 +78,21 @@ pub fn Grower.new(symbols: [Weighted<T>], avoid: [Pattern<T>], tail_size: Size) 
   }
 
   lottery = Lottery.new(symbols.map(entry => entry.weight))
-  draft = Draft.new(codebook.encode_patterns(avoid))
+  draft = released_draft(codebook.encode_all(after), codebook.encode_patterns(avoid))
   Grower {
     symbols: symbols.map(entry => entry.symbol),
     search: Search.new(lottery, draft, tail_size),
   }
+}
+
+fn released_draft(codes: [Code], avoid: [Pattern<Code>]) -> Draft fails SetupError {
+  claim fails == not patterns.is_clean(codes, avoid)
+  claim if succeeds {
+    result.released() == codes and result.open().size == 0 and result.patterns == avoid
+  }
+
+  if violations.find_first(codes, avoid) is some(found) { fail :invalid_start(found) }
+  Draft.new(copy avoid, copy codes)
 }
 
 // Grows the sequence until a symbol leaves the tail, and returns that symbol.

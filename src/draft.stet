@@ -21,12 +21,14 @@ pub spec fn Draft.released(self) -> [Code] { @forgotten + @window[..@floor] }
 
 pub fn Draft.open(self) -> [Code] { @window[@floor..] }
 
-pub fn Draft.new(take patterns: List<Pattern<Code>>) -> Draft {
-  claim result.released().size == 0 and result.open().size == 0 and result.patterns == old patterns
+pub fn Draft.new(take patterns: List<Pattern<Code>>, take released: List<Code> = []) -> Draft {
+  proved require is_clean(released, patterns)
+  claim result.released() == old released and result.open().size == 0
+  claim result.patterns == old patterns
 
   var reach: i128 = 0
   for pattern in patterns { reach = max(reach, longest_span(pattern)) }
-  Draft { patterns, reach, forgotten: proof_only([]), window: [], floor: 0 }
+  Draft { patterns, reach, forgotten: proof_only([]), floor: released.size, window: released }
 }
 
 // Adds a code, unless that would complete a pattern.

@@ -67,6 +67,31 @@ test "it needs a symbol to play, and one weight for each" {
   expect Grower<Int>.new(evenly([7, 8, 7]), [], 4) fails :duplicate_symbol(2)
 }
 
+test "a continuation doesn't make a pattern with what came before" {
+  abc = evenly("abc".char_list())
+  avoid: List<Pattern<Char>> = [
+    :repeat(up_to(4)),
+    :phrase("xa".char_list()),
+    :phrase("xb".char_list()),
+  ]
+  var rng = random.new(each(0..8))
+
+  var forced = Grower<Char>.new(abc, avoid, tail_size: 5, after: "abx".char_list())
+  expect forced.next(edit rng) == 'c'
+  expect not play(edit forced, 50, seed: 1).has('x')
+
+  // A long tail doesn't help, since none of this can be revised.
+  var dead_end = Grower<Char>.new(abc, avoid, tail_size: 20, after: "abacaba".char_list())
+  expect dead_end.next(edit rng) fails Stuck {}
+  expect dead_end.tail().is_empty()
+}
+
+test "a sequence that already has a pattern can't be continued" {
+  expect Grower<Int>.new(evenly([1, 2, 3]), [:repeat(up_to(2))], 4, after: [
+    3, 1, 2, 1, 2,
+  ]) fails :invalid_start(unstutter.Violation { pattern: 0, start: 1, end: 5 })
+}
+
 // Grows a sequence, and holds each step against the model. Returns whether it got stuck.
 fn check_growth(
   symbols: [Weighted<Note>],
