@@ -113,6 +113,33 @@ pub fn Grower.step(edit self, number: u64) -> T? fails Stuck {
 // The symbols that follow those released. They always make a valid ending, even when it's stuck.
 pub fn Grower.tail(self) -> List<T> { @search.tail.map(code => @symbols[code]) }
 
+// No valid sequence is as long as was asked for. `longest` is as long as one can be.
+pub data Impossible<T: Owned> { longest: List<T> }
+
+pub Impossible<T> is Shown {
+  fn text(self) -> LogLine {
+    "no sequence longer than {@longest.size} avoids these patterns"
+  }
+}
+
+// Returns a sequence of exactly `size` symbols. All of it stays revisable until it's complete, so
+// this finds one if there is one, however long that takes.
+pub fn generate<T: Key + Copy + Owned>(
+  symbols: [Weighted<T>],
+  avoid: [Pattern<T>],
+  size: Size,
+  edit rng: Rng,
+) -> List<T> fails SetupError | Impossible<T> {
+  claim if succeeds { result.size == size }
+
+  var grower = Grower<T>.new(symbols, avoid, tail_size: size)
+  while grower.search.tail.size < size {
+    _ = grower.step(rng.next()) catch _ { fail Impossible { longest: grower.tail() } }
+  }
+
+  grower.tail()
+}
+
 // Returns every instance of the patterns in a sequence, including those that overlap. They're in
 // order of where they end, then of pattern, and then shortest first.
 pub fn find_violations<T: Key + Copy + Owned>(
