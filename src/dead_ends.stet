@@ -1,6 +1,5 @@
 // What it means for a sequence to lead somewhere, for the proof that a search is only stuck when it
 // has to be. Nothing here runs.
-import ./draft { prefix_is_clean }
 import ./lottery { CodeSet, Lottery }
 import ./patterns { Code, Pattern, is_clean }
 
@@ -46,15 +45,6 @@ pub proof fn survive_growth(ruled_out: [CodeSet], released: [Code], open: [Code]
 pub proof fn survive_release(ruled_out: [CodeSet], released: [Code], open: [Code], goal: Goal) {
   require open.size > 0, are_dead_ends(ruled_out, released, open, goal)
   claim are_dead_ends(ruled_out[1..], released + [open[0]], open[1..], goal)
-
-  prove every place in 0..open.size {
-    every code in ruled_out[1..][place].codes {
-      not can_reach(released + [open[0]] + open[1..][..place] + [code], goal)
-    }
-  } by {
-    prove released + [open[0]] + open[1..][..place] == released + open[..place + 1]
-    prove ruled_out[place + 1].codes.has(code)
-  }
 }
 
 // An ending that's clean as a whole can be reached one code at a time.
@@ -67,11 +57,7 @@ pub proof fn clean_ending_reaches(codes: [Code], ending: [Code], goal: Goal) {
     can_reach(codes, goal)
   }
 
-  prefix_is_clean(codes, codes + ending, goal.patterns)
-  if ending.size > 0 {
-    clean_ending_reaches(codes + [ending[0]], ending[1..], goal)
-    prove codes + [ending[0]] + ending[1..] == codes + ending
-  }
+  if ending.size > 0 { clean_ending_reaches(codes + [ending[0]], ending[1..], goal) }
 }
 
 spec fn Goal.next(self) -> Goal { Goal { ..self, size: @size + 1 } }

@@ -37,7 +37,6 @@ pub fn Draft.try_push(edit self, code: Code) -> Bool {
   claim @open() == if result { (old self).open() + [code] } else { (old self).open() }
   claim @released() == (old self).released() and @patterns == old @patterns
 
-  prove @released() + @open() + [code] == @forgotten + (@window + [code])
   @window.push(code)
   proof only_the_ending_matters(@forgotten, @window, @patterns)
   fits = not ends_with_pattern(@window, @patterns)
@@ -56,7 +55,6 @@ pub fn Draft.pop(edit self) -> Code? {
   claim @released() == (old self).released() and @patterns == old @patterns
 
   if @window.size == @floor { return none }
-  proof prefix_is_clean(@forgotten + @window[..@window.size - 1], @forgotten + @window, @patterns)
   @window.pop()
 }
 
@@ -72,11 +70,9 @@ pub fn Draft.release(edit self) {
   stale = i128(@floor) - @reach
   if stale > @window.size / 2 {
     count = Int(stale)
-    spec whole = @forgotten + @window
     @forgotten = proof_only(@forgotten + @window[..count])
     @window.remove_range(0, count)
     @floor -= count
-    prove @forgotten + @window == whole
   }
 }
 
@@ -89,15 +85,6 @@ fn ends_with_pattern(codes: [Code], patterns: [Pattern<Code>]) -> Bool {
 spec fn has_clean_ending(codes: [Code], patterns: [Pattern<Code>]) -> Bool {
   every pattern in patterns {
     every start in 0..codes.size { not matches(pattern, codes[start..]) }
-  }
-}
-
-pub proof fn prefix_is_clean(prefix: [Code], whole: [Code], patterns: [Pattern<Code>]) {
-  require prefix.is_prefix_of(whole)
-  claim if is_clean(whole, patterns) { is_clean(prefix, patterns) }
-
-  prove every end in 0..=prefix.size {
-    every start in 0..end { prefix[start..end] == whole[start..end] }
   }
 }
 
@@ -129,7 +116,6 @@ proof fn only_the_ending_matters(forgotten: [Code], window: [Code], patterns: [P
       every start in 0..window.size { not matches(pattern, window[start..]) }
     } by {
       prove window[start..] == whole[forgotten.size + start..whole.size]
-      prove not matches(pattern, whole[forgotten.size + start..whole.size])
     }
   }
 }

@@ -34,10 +34,6 @@ fn find_repeat(codes: [Code], times: Times, blocks: Blocks, before: Size) -> Siz
 
   end = codes.size
   for block in blocks.shortest..min(blocks.longest, end / times) + 1 {
-    invariant every later in 0..before {
-      later <= end - block * times or not is_repeat(codes[later..], times, blocks)
-    }
-
     // One comparison dismisses most blocks.
     if codes[end - 1] != codes[end - 1 - block] { continue }
     start = end - block * times
@@ -82,9 +78,6 @@ fn find_rearrangement(codes: [Code], blocks: Blocks, before: Size) -> Size? {
   for block in 1..min(blocks.longest, end / 2) + 1 {
     invariant of_last == fingerprint(codes[end - (block - 1)..])
     invariant of_both == fingerprint(codes[end - 2 * (block - 1)..])
-    invariant every later in 0..before {
-      later <= end - 2 * block or not is_rearrangement(codes[later..], blocks)
-    }
 
     start = end - 2 * block
     middle = end - block

@@ -54,8 +54,9 @@ pub fn Lottery.draw(self, number: u64, ruled_out: CodeSet) -> Code? {
   // This numbers only the tickets that are left, so it has to step over the others.
   var ticket = Int(number % u64(tickets))
   for at, code in ruled_out.codes {
-    invariant ticket >= 0
     invariant ticket + ruled_out.codes[at..].sum(other => @weight(other)) < @total()
+
+    // The ticket belongs to none of the codes that have been passed.
     invariant every passed in ruled_out.codes[..at] {
       ticket < @bounds[passed] or ticket >= @bounds[passed + 1]
     }
@@ -79,7 +80,6 @@ fn Lottery.tickets_left(self, ruled_out: CodeSet) -> Int {
   for at, code in ruled_out.codes {
     invariant gap_start == if at == 0 { 0 } else { ruled_out.codes[at - 1] + 1 }
     invariant tickets >= 0
-    invariant tickets == @bounds[gap_start] - ruled_out.codes[..at].sum(other => @weight(other))
     invariant if tickets == 0 {
       every other in 0..gap_start { not @offers(other) or ruled_out.codes.has(other) }
     }

@@ -31,19 +31,9 @@ pub fn find_all(codes: [Code], patterns: [Pattern<Code>]) -> List<Violation> {
 
   var found = List<Violation>()
   for end in 1..codes.size + 1 {
-    invariant every violation: Violation {
-      found.has(violation) == (violation.is_real(codes, patterns) and violation.end < end)
-    }
-
     for index, pattern in patterns {
-      invariant every violation: Violation {
-        found.has(violation)
-          == (violation.is_real(codes, patterns) and violation.is_passed(end, index, end))
-      }
-
       var before: Size = end
       while find_ending(codes[..end], pattern, before) is some(start) {
-        invariant before <= end
         invariant every violation: Violation {
           found.has(violation)
             == (violation.is_real(codes, patterns) and violation.is_passed(end, index, before))
