@@ -12,3 +12,10 @@
 4. Getting stuck costs me nothing: the valid sequence so far is still there, tail and all.
 5. When I check a sequence, every violation is reported, and nothing else is.
 6. Only my symbols are played, at the odds that I gave, and the same random numbers give the same sequence.
+
+## Other rules
+- An empty phrase forbids nothing, and a phrase may name symbols that are never played.
+- A symbol that's listed twice is refused even if one of its weights is 0.
+- A pattern that's listed twice has its violations reported twice, once for each index.
+- The step that releases a symbol may also rewrite the tail, so that symbol needn't be the one that `tail()` last showed first.
+- `next` and `generate` take one number from the generator for each step, even a step that erases.

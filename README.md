@@ -1,2 +1,97 @@
 # unstutter
-A Stet package that grows sequences without repeated blocks, mirrored runs or rearranged echoes.
+A Stet package that grows sequences without repeated blocks, mirrored runs or rearranged echoes, for drills, playlists and stripes that shouldn't feel mechanical. You give it weighted symbols, patterns to avoid and random numbers. At a dead end it erases and regrows a short tail, and it releases each symbol as it leaves that tail. It can also locate patterns in a sequence that you already have.
+
+Add it to your project, where DIR is this folder:
+
+    stet add DIR local/unstutter
+
+```stet
+import random
+import local/unstutter { Grower, Weighted, evenly, find_violations, generate, up_to }
+
+fn main() {
+  var rng = random.new(7)
+
+  // One symbol at a time, for as long as you like.
+  moves: List<Weighted<Text>> = [
+    Weighted { symbol: "jab", weight: 3 },
+    Weighted { symbol: "hook", weight: 2 },
+    Weighted { symbol: "duck", weight: 1 },
+  ]
+
+  var drill = Grower<Text>.new(moves, [:repeat(up_to(8))], tail_size: 16)
+  for _ in 0..10 {
+    move = drill.next(edit rng) catch _ {
+      Console.print("stuck, but it can end with {drill.tail()}")
+      break
+    }
+
+    Console.print(move)
+  }
+
+  // A whole sequence at once.
+  stripes = generate(evenly([1, 2, 3, 4]), [:rearrangement(up_to(10))], 20, edit rng)
+  Console.print("{stripes}")
+
+  // This prints 1..5 and 2..6, for "anan" and "nana".
+  for found in find_violations("banana".char_list(), [:repeat(up_to(3))]) {
+    Console.print("{found.start}..{found.end}")
+  }
+}
+```
+
+A symbol can be anything that can be a Map's key, such as a Text, a number or your own variant. demo/main.stet is a longer tour.
+
+## Patterns
+| Pattern | Forbids | Such as |
+|-|-|-|
+| `:repeat(blocks)` | A block played twice in a row | `abc abc` |
+| `:repeat_times(3, blocks)` | A block played that many times in a row | `ab ab ab` |
+| `:mirror(blocks)` | A block and its reverse, with at most one symbol between them | `ab ba`, `ab c ba` |
+| `:rearrangement(blocks)` | A block and then the same symbols in any order, which includes a repeat | `abc cab` |
+| `:phrase(["red", "green"])` | Exactly those symbols in a row | |
+
+`blocks` gives the block lengths that count. `up_to(8)` is 1 to 8, and `between(2, 8)` leaves out single symbols, so that `a a` is allowed. A length below 1, a backward range or fewer than 2 times is a caller's mistake, and panics.
+
+## Calls
+| Call | What it does |
+|-|-|
+| `Grower<T>.new(symbols, avoid, tail_size)` | Starts a sequence, or with `after: earlier` continues one. It fails with a `SetupError` if no weight is above 0, a symbol is listed twice, or `earlier` already has a violation. |
+| `grower.next(edit rng)` | Grows the sequence until a symbol is released, and returns it, or fails with `Stuck`. |
+| `grower.step(number)` | Uses one random u64 to try or erase one symbol, and returns the symbol that it released, if any. It can fail with `Stuck` too. Use it for your own source of numbers, or to limit the work: you can stop after any step and carry on later. |
+| `grower.tail()` | Returns the revisable symbols. What was released plus these is always valid, so add them when you finish. |
+| `generate(symbols, avoid, size, edit rng)` | Returns exactly `size` symbols. If no such sequence exists, it fails with `Impossible`, which holds a longest one. |
+| `find_violations(sequence, avoid)` | Returns each violation's `start`, `end` and `pattern`, which is an index into `avoid`. They're in order of where they end. |
+| `first_violation(sequence, avoid)` | Returns the first of those, or none. |
+
+A weight is a u32, and sets the odds that a symbol is tried, among those not yet ruled out in that place. The patterns come first, so a heavy symbol often gets less than its share. The same random numbers give the same sequence.
+
+## Choosing a tail
+A Grower that's stuck stays stuck, so be generous. Once it's full, a long tail costs little until it's needed. Then the search can take exponentially longer, and `next` and `generate` never give up early. If other people choose the patterns, call `step` with a limit of your own.
+
+These were measured with even weights and one seed:
+
+| Symbols | Avoiding | Tail | Releasing a million |
+|-:|-|-:|-|
+| 3 | `:repeat(up_to(32))` | 8 | 0.2 s |
+| 3 | `:repeat(up_to(1000))` | 256 | 3.7 s |
+| 5 | `:rearrangement(up_to(32))` | 8 | 0.2 s |
+| 4 | `:rearrangement(up_to(32))` | 32 | stuck after 35,768 |
+| 4 | `:rearrangement(up_to(32))` | 64 | 1.3 s |
+
+No tail helps if there are too few symbols: two can avoid repeats for only 3 places, and three can avoid rearrangements for only 7. A Grower forgets what no pattern can reach, so its memory doesn't grow with the sequence.
+
+## What's proved
+Inside the package, symbols are numbers. These are proved of the numbered sequence, for all patterns, weights and random numbers, against the patterns' definitions in src/patterns.stet:
+- After every step, what was released plus the tail has no forbidden pattern, and every symbol that was grown has a weight above 0.
+- A released symbol is never taken back. A step releases exactly the symbol that it returns, and only when the tail is full.
+- The sequence never shrinks, and only changes in order to grow by one.
+- It says that it's stuck only if no way of rewriting the tail makes the sequence longer, and then it changes nothing.
+- `find_violations` reports every violation and nothing else, and `first_violation` reports a real one exactly when there is one.
+
+These are only tested, mostly against the slow model in tests/model.tests:
+- Turning your symbols into numbers and back, and the code in unstutter.stet that sets up the search and loops over its steps.
+- That a search comes to an end, by growing or by saying that it's stuck, and that `Impossible` holds a longest sequence.
+- The odds, the order of violations, the bound on memory, and that a seed repeats its sequence.
+
+Some indexes and sums are checked at run time.

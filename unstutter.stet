@@ -10,11 +10,12 @@ import ./src/patterns { Code }
 import ./src/search { Search }
 import ./src/violations
 
-pub type Times = patterns.Times
-
-pub type BlockSize = patterns.BlockSize
-pub type Blocks = patterns.Blocks
+// Something to avoid, such as `:repeat(up_to(8))`, `:mirror(between(2, 4))` or `:phrase([1, 2])`.
 pub type Pattern<T: Owned> = patterns.Pattern<T>
+
+pub type Blocks = patterns.Blocks
+pub type BlockSize = patterns.BlockSize
+pub type Times = patterns.Times
 pub type Stuck = search.Stuck
 pub type Violation = violations.Violation
 
