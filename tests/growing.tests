@@ -98,11 +98,12 @@ fn check_growth(
   avoid: [Pattern<Note>],
   tail_size: Size,
   seed: Int,
+  start: [Note] = [],
 ) -> Bool {
   alphabet = symbols.filter(entry => entry.weight > 0).map(entry => entry.symbol)
-  var grower = Grower<Note>.new(symbols, avoid, tail_size)
-  var rng = random.new(seed), released = List<Note>(), idle_steps = 0
-  while released.size < 24 {
+  var grower = Grower<Note>.new(symbols, avoid, tail_size, after: start)
+  var rng = random.new(seed), released = copy start, idle_steps = 0
+  while released.size < start.size + 24 {
     before = released + grower.tail()
     outcome = grower.step(rng.next()) catch _ {
       expect released + grower.tail() == before
@@ -112,7 +113,7 @@ fn check_growth(
 
     if outcome is some(note) { released.push(note) }
     after = released + grower.tail()
-    expect grower.tail().size == min(after.size, tail_size)
+    expect grower.tail().size == min(after.size - start.size, tail_size)
     if after == before {
       // It tries and erases each way of rewriting the tail at most once.
       idle_steps += 1
@@ -122,7 +123,7 @@ fn check_growth(
 
     idle_steps = 0
     expect after.size == before.size + 1
-    expect after.all(note => alphabet.has(note))
+    expect after[start.size..].all(note => alphabet.has(note))
     expect model.violations(after, avoid).is_empty()
   }
 
@@ -155,4 +156,73 @@ test "the rules hold where a short tail is sometimes enough and sometimes isn't"
   }
 
   if tail_size < 2 { expect 0 < stuck < 40 } else { expect stuck == 0 }
+}
+
+// The start may have notes that are listed with no weight, or that aren't listed at all.
+test "every step keeps the rules after any start" (
+  entries: List<(Note, Small)>,
+  rules: List<Rule>,
+  notes: [Note; 40],
+  length: StartLength,
+  tail_size: TailSize,
+  seed: Int,
+) {
+  avoid = rules.first_items(3).map(rule => rule.pattern())
+  start = model.without_violations(notes[..length], avoid)
+  _ = check_growth(model.playable(entries), avoid, tail_size, seed, start)
+}
+
+type StartLength = Size where it <= 40
+
+test "a start is refused exactly when it has a violation, however early" (
+  entries: List<(Note, Small)>,
+  rules: List<Rule>,
+  notes: List<Note>,
+) {
+  symbols = model.playable(entries)
+  avoid = rules.first_items(3).map(rule => rule.pattern())
+  start = notes.first_items(40)
+  if model.violations(start, avoid).first() is some(first) {
+    expect Grower<Note>.new(symbols, avoid, 2, after: start) fails :invalid_start(first)
+  } else {
+    expect Grower<Note>.new(symbols, avoid, 2, after: start).tail().is_empty()
+  }
+}
+
+// No pattern here spans more than 9 notes, so most of each start is forgotten as it goes on.
+test "every step keeps the rules after a start that's longer than any pattern" {
+  patterns: List<Pattern<Note>> = [
+    :repeat(up_to(4)),
+    :repeat_times(3, up_to(3)),
+    :mirror(between(2, 4)),
+    :rearrangement(between(2, 4)),
+    :phrase([:a, :b, :a]),
+  ]
+
+  avoid = [patterns[each(0..5)]]
+  length = each(10, 19, 40)
+  var rng = random.new(length)
+  notes = List.filled_by(2 * length, _ => Note.all[rng.below(4)])
+  start = model.without_violations(notes, avoid)[..length]
+  _ = check_growth(evenly(Note.all[..3]), avoid, tail_size: each(0, 3), seed: length, start)
+}
+
+test "a pattern is noticed from its full span away, however long the start is" {
+  cases: List<(Pattern<Int>, List<Int>)> = [
+    (:repeat(between(3, 3)), [1, 2, 3, 1, 2, 3]),
+    (:repeat_times(3, between(3, 3)), [1, 2, 3, 1, 2, 3, 1, 2, 3]),
+    (:mirror(between(3, 3)), [3, 2, 1, 4, 1, 2, 3]),
+    (:rearrangement(between(3, 3)), [1, 3, 2, 2, 1, 3]),
+    (:phrase([4, 1, 2, 3]), [4, 1, 2, 3]),
+  ]
+
+  // The start stops two short of the instance. The next release forgets the lead-in, and the 3 that
+  // would complete the instance still has to be refused.
+  (pattern, instance) = cases[each(0..5)]
+  start = List.filled_by(each(0, 1, 7, 20, 1000), at => 100 + at) + instance[..instance.size - 2]
+  next_to_last = instance[instance.size - 2]
+  var grower = Grower<Int>.new(evenly([next_to_last, 3]), [pattern], tail_size: 0, after: start)
+  expect grower.step(0) == next_to_last
+  expect grower.step(1) is none
+  expect grower.step(0) == next_to_last
 }

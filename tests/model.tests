@@ -1,6 +1,6 @@
 // A slow, plain version of the package, written from the spec's words. It calls none of the
 // package's code.
-import unstutter { Blocks, Pattern, Violation }
+import unstutter { Blocks, Pattern, Violation, Weighted }
 
 // With so few symbols and such short blocks, generated sequences are full of patterns.
 pub type Note = a | b | c | d
@@ -17,6 +17,17 @@ pub fn Rule.pattern(self) -> Pattern<Note> {
     :rearrangement => :rearrangement(blocks)
     :phrase(notes) => :phrase(notes.first_items(1 + @spread))
   }
+}
+
+// Makes a list that a Grower accepts: no note is listed twice, and the first has a weight.
+pub fn playable(entries: [(Note, Small)]) -> List<Weighted<Note>> {
+  var symbols = List<Weighted<Note>>()
+  for (note, weight) in entries {
+    if symbols.any(entry => entry.symbol == note) { continue }
+    symbols.push(Weighted { symbol: note, weight: u32(weight + Int(symbols.is_empty())) })
+  }
+
+  if symbols.is_empty() { [Weighted { symbol: :a, weight: 1 }] } else { symbols }
 }
 
 fn is_played(stretch: [Note], times: Int, blocks: Blocks) -> Bool {
@@ -72,4 +83,14 @@ pub fn can_continue(notes: [Note], count: Size, alphabet: [Note], avoid: [Patter
   }
 
   false
+}
+
+// Leaves out each note that would complete a pattern.
+pub fn without_violations(notes: [Note], avoid: [Pattern<Note>]) -> List<Note> {
+  var kept = List<Note>()
+  for note in notes {
+    if violations(kept + [note], avoid).is_empty() { kept.push(note) }
+  }
+
+  kept
 }
