@@ -1,6 +1,6 @@
 import random
 import unstutter { Grower, Pattern, Stuck, Weighted, between, evenly, first_violation, up_to }
-import ./model { Note, Rule, Small }
+import ./model { Note, Rule, Small, TailSize }
 
 fn play(edit grower: Grower<Char>, count: Size, seed: Int) -> List<Char> {
   var rng = random.new(seed)
@@ -129,8 +129,6 @@ fn check_growth(
 
   false
 }
-
-type TailSize = Size where it <= 6
 
 test "every step keeps the rules" (
   weights: [Small; 4],

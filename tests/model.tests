@@ -5,6 +5,7 @@ import unstutter { Blocks, Pattern, Violation, Weighted }
 // With so few symbols and such short blocks, generated sequences are full of patterns.
 pub type Note = a | b | c | d
 pub type Small = Int where 0 <= it <= 3
+pub type TailSize = Size where it <= 6
 pub type Kind = repeat | repeat_times(Small) | mirror | rearrangement | phrase(List<Note>)
 pub data Rule { kind: Kind, skipped: Small, spread: Small }
 
@@ -44,7 +45,9 @@ fn half_fits(stretch: [Note], blocks: Blocks) -> Bool {
   blocks.shortest <= stretch.size / 2 <= blocks.longest
 }
 
-fn tally(notes: [Note]) -> List<Int> { Note.all.map(note => notes.count(other => other == note)) }
+pub fn tally(notes: [Note]) -> List<Int> {
+  Note.all.map(note => notes.count(other => other == note))
+}
 
 fn is_instance(stretch: [Note], pattern: Pattern<Note>) -> Bool {
   match pattern {
@@ -93,4 +96,52 @@ pub fn without_violations(notes: [Note], avoid: [Pattern<Note>]) -> List<Note> {
   }
 
   kept
+}
+
+// A grower that remembers everything, and draws each note from a bag.
+pub type PlainGrower {
+  symbols: List<Weighted<Note>>,
+  avoid: List<Pattern<Note>>,
+  tail_size: Size,
+  pub readonly released: List<Note>,
+  pub readonly tail: List<Note> = [],
+  // The whole sequence that it's trying, and all those that have led nowhere.
+  attempt: List<Note>,
+  dead_ends: Set<List<Note>> = Set(),
+}
+
+pub data NoWayOn {}
+
+pub fn PlainGrower.new(
+  symbols: [Weighted<Note>],
+  avoid: [Pattern<Note>],
+  tail_size: Size,
+  start: [Note],
+) -> PlainGrower {
+  PlainGrower { symbols, avoid, tail_size, released: start, attempt: start }
+}
+
+pub fn PlainGrower.step(edit self, number: u64) -> Note? {
+  bag = @symbols
+    .filter(entry => not @dead_ends.has(@attempt + [entry.symbol]))
+    .flat_map(entry => List.filled(entry.weight, entry.symbol))
+  if bag.is_empty() {
+    if @attempt == @released { fail NoWayOn {} }
+    @dead_ends.add(@attempt)
+    _ = @attempt.pop()
+    return none
+  }
+
+  longer = @attempt + [bag[Int(number % u64(bag.size))]]
+  if not violations(longer, @avoid).is_empty() {
+    @dead_ends.add(longer)
+    return none
+  }
+
+  @attempt = longer
+  if @attempt.size > @released.size + @tail.size { @tail = copy @attempt[@released.size..] }
+  if @tail.size <= @tail_size { return none }
+  note = @tail.remove(0)
+  @released.push(note)
+  note
 }
