@@ -98,7 +98,11 @@ fn released_draft(codes: [Code], avoid: [Pattern<Code>]) -> Draft fails SetupErr
 
 // Grows the sequence until a symbol leaves the tail, and returns that symbol.
 pub fn Grower.next(edit self, edit rng: Rng) -> T fails Stuck {
+  claim terminates
+
   loop {
+    decreases (@search.room(), @search.steps_left())
+
     if @step(rng.next()) is some(symbol) { return symbol }
   }
 }
@@ -132,9 +136,12 @@ pub fn generate<T: Key + Copy + Owned>(
   edit rng: Rng,
 ) -> List<T> fails SetupError | Impossible<T> {
   claim if succeeds { result.size == size }
+  claim terminates
 
   var grower = Grower<T>.new(symbols, avoid, tail_size: size)
   while grower.search.tail.size < size {
+    decreases (grower.search.room(), grower.search.steps_left())
+
     _ = grower.step(rng.next()) catch _ { fail Impossible { longest: grower.tail() } }
   }
 

@@ -14,6 +14,8 @@ pub fn CodeSet.add(edit self, code: Code) {
     @codes.has(other) == (other == code or (old @codes).has(other))
   }
 
+  claim (old @codes).has(code) or @codes.size == old @codes.size + 1
+
   at = @codes.partition_point(other => other < code)
   if @codes.get(at) != code { @codes.insert(at, code) }
 }
@@ -27,6 +29,15 @@ pub type Lottery { bounds: List<Int> }
 
 pub spec fn Lottery.offers(self, code: Int) -> Bool {
   0 <= code < @bounds.size - 1 and @bounds[code] < @bounds[code + 1]
+}
+
+pub spec fn Lottery.size(self) -> Int { @bounds.size - 1 }
+
+pub proof fn only_so_many(lottery: Lottery, ruled_out: CodeSet) {
+  require every code in ruled_out.codes { lottery.offers(code) }
+  claim ruled_out.codes.size <= lottery.size()
+
+  pigeonhole_in_range(ruled_out.codes, code => code, 0, lottery.size())
 }
 
 pub fn Lottery.new(weights: [u32]) -> Lottery {

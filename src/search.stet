@@ -7,6 +7,7 @@ import ./dead_ends { Goal, are_dead_ends, can_reach }
 import ./draft { Draft }
 import ./lottery { CodeSet, Lottery }
 import ./patterns { Code, is_clean }
+import ./progress { Space }
 
 // No way of rewriting the tail makes the sequence longer.
 pub data Stuck {}
@@ -36,6 +37,7 @@ pub type Search {
   claim every place in @ruled_out.items() {
     every code in place.codes { @lottery.offers(code) }
   }
+  claim every place, code in @draft.open() { not @ruled_out[place].codes.has(code) }
   claim are_dead_ends(@ruled_out.items(), @released(), @draft.open(), @goal())
 
 pub fn Search.new(take lottery: Lottery, take draft: Draft, tail_size: Size) -> Search {
@@ -70,6 +72,12 @@ pub fn Search.step(edit self, number: u64) -> Code? fails Stuck {
   claim @sequence() == (old self).sequence() or @sequence().size == (old self).sequence().size + 1
   claim @has_settings_of(old self)
 
+  // It can't go on for ever without growing or getting stuck.
+  claim terminates
+  claim fails
+    or @sequence().size > (old self).sequence().size
+    or @steps_left() < (old self).steps_left()
+
   // It's only stuck if it has to be, and then nothing changes.
   claim if fails {
     every codes: List<Code> { not @is_continuation(codes) }
@@ -77,6 +85,7 @@ pub fn Search.step(edit self, number: u64) -> Code? fails Stuck {
 
   claim if fails { identical(self, old self) }
 
+  spec before = @ruled_out.items()
   place = @draft.open().size
   code = @lottery.draw(number, @ruled_out[place]) else {
     @back_up()
@@ -85,11 +94,16 @@ pub fn Search.step(edit self, number: u64) -> Code? fails Stuck {
 
   if not @draft.try_push(code) {
     @ruled_out[place].add(code)
+    proof lottery.only_so_many(@lottery, @ruled_out[place])
+    proof progress.ruling_out(@space(), before, @ruled_out.items())
     return none
   }
 
   @ruled_out.push_back(CodeSet.new())
-  if place < @tail.size { return none }
+  if place < @tail.size {
+    proof progress.moving_on(@space(), before, @ruled_out.items())
+    return none
+  }
 
   proof dead_ends.survive_growth(@ruled_out.items(), @released(), @draft.open(), @goal())
   rewrite(edit @tail, @shared, @draft.open())
@@ -113,6 +127,8 @@ fn Search.back_up(edit self) fails Stuck {
     every codes: List<Code> { not @is_continuation(codes) }
   }
 
+  claim fails or @steps_left() < (old self).steps_left()
+
   prove not can_reach(@released() + @draft.open(), @goal())
   prove every codes: List<Code> {
     can_reach(@released(), @goal()) or not @is_continuation(codes)
@@ -125,6 +141,8 @@ fn Search.back_up(edit self) fails Stuck {
   @ruled_out.pop_back()
   @ruled_out[place].add(erased)
   @shared = min(@shared, place)
+  proof lottery.only_so_many(@lottery, @ruled_out[place])
+  proof progress.backing_up(@space(), (old self).ruled_out.items(), @ruled_out.items())
 }
 
 // Makes the tail equal to `codes`, without copying the start that they share.
@@ -150,6 +168,14 @@ pub spec fn Search.is_continuation(self, codes: [Code]) -> Bool {
 pub spec fn Search.released(self) -> [Code] { @draft.released() }
 
 pub spec fn Search.sequence(self) -> [Code] { @released() + @tail.items() }
+
+// How much the sequence can grow before it has to release a code.
+pub spec fn Search.room(self) -> Int { @tail_size - @tail.size }
+
+// No more steps than this can pass before the sequence grows or the search is stuck.
+pub spec fn Search.steps_left(self) -> Int { @space().steps_left(@ruled_out.items()) }
+
+spec fn Search.space(self) -> Space { Space { choices: @lottery.size(), last: @tail.size } }
 
 spec fn Search.goal(self) -> Goal {
   Goal { size: @released().size + @tail.size + 1, lottery: @lottery, patterns: @draft.patterns }
