@@ -6,8 +6,9 @@ import random { Rng }
 import ./src/codebook { Codebook }
 import ./src/draft { Draft }
 import ./src/lottery { Lottery }
-import ./src/patterns { Code }
+import ./src/patterns { Code, is_clean }
 import ./src/search { Search }
+import ./src/spelling
 import ./src/violations
 
 // Something to avoid, such as `:repeat(up_to(8))`, `:mirror(between(2, 4))` or `:phrase([1, 2])`.
@@ -87,7 +88,7 @@ pub fn Grower.new(
 }
 
 fn released_draft(codes: [Code], avoid: [Pattern<Code>]) -> Draft fails SetupError {
-  claim fails == not patterns.is_clean(codes, avoid)
+  claim fails == not is_clean(codes, avoid)
   claim if succeeds {
     result.released() == codes and result.open().size == 0 and result.patterns == avoid
   }
@@ -154,12 +155,35 @@ pub fn find_violations<T: Key + Copy + Owned>(
   sequence: [T],
   avoid: [Pattern<T>],
 ) -> List<Violation> {
-  var codebook = Codebook<T>.new()
-  violations.find_all(codebook.encode_all(sequence), codebook.encode_patterns(avoid))
+  claim every violation: Violation { result.has(violation) == violation.is_real(sequence, avoid) }
+  claim terminates
+
+  (codes, coded) = encode(sequence, avoid)
+  violations.find_all(codes, coded)
 }
 
 // Returns the first violation that `find_violations` would, or none if the sequence is clean.
 pub fn first_violation<T: Key + Copy + Owned>(sequence: [T], avoid: [Pattern<T>]) -> Violation? {
+  claim (result is none) == is_clean(sequence, avoid)
+  claim if result is some(violation) { violation.is_real(sequence, avoid) }
+  claim terminates
+
+  (codes, coded) = encode(sequence, avoid)
+  violations.find_first(codes, coded)
+}
+
+fn encode<T: Key + Copy + Owned>(
+  sequence: [T],
+  avoid: [Pattern<T>],
+) -> (List<Code>, List<Pattern<Code>>) {
+  claim is_clean(result.0, result.1) == is_clean(sequence, avoid)
+  claim every violation: Violation {
+    violation.is_real(result.0, result.1) == violation.is_real(sequence, avoid)
+  }
+
   var codebook = Codebook<T>.new()
-  violations.find_first(codebook.encode_all(sequence), codebook.encode_patterns(avoid))
+  codes = codebook.encode_all(sequence)
+  coded = codebook.encode_patterns(avoid)
+  proof spelling.same_violations(codebook.alphabet(), codes, sequence, coded, avoid)
+  (codes, coded)
 }

@@ -31,10 +31,11 @@ pub fn longest_span(pattern: Pattern<Code>) -> i128 {
   }
 }
 
-// These definitions are what the claims in the other modules are about. They never run.
+// These definitions are what the claims in the other modules are about. They never run, and
+// they apply to the caller's symbols as well as to codes.
 
 // Whether the whole stretch is an instance of the pattern.
-pub spec fn matches(pattern: Pattern<Code>, stretch: [Code]) -> Bool {
+pub spec fn matches<T: Key + Owned>(pattern: Pattern<T>, stretch: [T]) -> Bool {
   match pattern {
     :repeat(blocks) => is_repeat(stretch, 2, blocks)
     :repeat_times(times, blocks) => is_repeat(stretch, times, blocks)
@@ -44,20 +45,20 @@ pub spec fn matches(pattern: Pattern<Code>, stretch: [Code]) -> Bool {
   }
 }
 
-pub spec fn is_repeat(stretch: [Code], times: Times, blocks: Blocks) -> Bool {
+pub spec fn is_repeat<T: Key + Owned>(stretch: [T], times: Times, blocks: Blocks) -> Bool {
   block = stretch.size / times
   blocks.shortest <= block <= blocks.longest
     and stretch.size == block * times
     and every at in block..stretch.size { stretch[at] == stretch[at - block] }
 }
 
-pub spec fn is_mirror(stretch: [Code], blocks: Blocks) -> Bool {
+pub spec fn is_mirror<T: Key + Owned>(stretch: [T], blocks: Blocks) -> Bool {
   block = stretch.size / 2
   blocks.shortest <= block <= blocks.longest
     and every at in 0..block { stretch[at] == stretch[stretch.size - 1 - at] }
 }
 
-pub spec fn is_rearrangement(stretch: [Code], blocks: Blocks) -> Bool {
+pub spec fn is_rearrangement<T: Key + Owned>(stretch: [T], blocks: Blocks) -> Bool {
   block = stretch.size / 2
   blocks.shortest <= block <= blocks.longest
     and stretch.size == 2 * block
@@ -65,10 +66,10 @@ pub spec fn is_rearrangement(stretch: [Code], blocks: Blocks) -> Bool {
 }
 
 // Whether no stretch of the sequence is an instance of any of the patterns.
-pub spec fn is_clean(codes: [Code], patterns: [Pattern<Code>]) -> Bool {
+pub spec fn is_clean<T: Key + Owned>(sequence: [T], patterns: [Pattern<T>]) -> Bool {
   every pattern in patterns {
-    every end in 0..=codes.size {
-      every start in 0..end { not matches(pattern, codes[start..end]) }
+    every end in 0..=sequence.size {
+      every start in 0..end { not matches(pattern, sequence[start..end]) }
     }
   }
 }

@@ -5,10 +5,10 @@ import ./patterns { Code, Pattern, is_clean, matches }
 // Says that `sequence[start..end]` is an instance of the pattern at index `pattern` in your list.
 pub data Violation { pattern: Size, start: Size, end: Size }
 
-pub spec fn Violation.is_real(self, codes: [Code], patterns: [Pattern<Code>]) -> Bool {
+pub spec fn Violation.is_real<T: Key + Owned>(self, sequence: [T], patterns: [Pattern<T>]) -> Bool {
   @pattern < patterns.size
-    and @start < @end <= codes.size
-    and matches(patterns[@pattern], codes[@start..@end])
+    and @start < @end <= sequence.size
+    and matches(patterns[@pattern], sequence[@start..@end])
 }
 
 pub fn find_first(codes: [Code], patterns: [Pattern<Code>]) -> Violation? {
