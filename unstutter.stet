@@ -156,6 +156,7 @@ pub fn find_violations<T: Key + Copy + Owned>(
   avoid: [Pattern<T>],
 ) -> List<Violation> {
   claim every violation: Violation { result.has(violation) == violation.is_real(sequence, avoid) }
+  claim violations.are_in_order(result)
   claim terminates
 
   (codes, coded) = encode(sequence, avoid)
@@ -166,6 +167,12 @@ pub fn find_violations<T: Key + Copy + Owned>(
 pub fn first_violation<T: Key + Copy + Owned>(sequence: [T], avoid: [Pattern<T>]) -> Violation? {
   claim (result is none) == is_clean(sequence, avoid)
   claim if result is some(violation) { violation.is_real(sequence, avoid) }
+  claim if result is some(first) {
+    every other: Violation {
+      not other.precedes(first) or not other.is_real(sequence, avoid)
+    }
+  }
+
   claim terminates
 
   (codes, coded) = encode(sequence, avoid)

@@ -11,9 +11,27 @@ pub spec fn Violation.is_real<T: Key + Owned>(self, sequence: [T], patterns: [Pa
     and matches(patterns[@pattern], sequence[@start..@end])
 }
 
+// Violations are in order of where they end, then of pattern, and then shortest first.
+pub spec fn Violation.precedes(self, other: Violation) -> Bool {
+  if @end != other.end { return @end < other.end }
+  if @pattern != other.pattern { return @pattern < other.pattern }
+  @start > other.start
+}
+
+pub spec fn are_in_order(found: [Violation]) -> Bool {
+  every j in 0..found.size {
+    every i in 0..j { found[i].precedes(found[j]) }
+  }
+}
+
 pub fn find_first(codes: [Code], patterns: [Pattern<Code>]) -> Violation? {
   claim (result is none) == is_clean(codes, patterns)
   claim if result is some(violation) { violation.is_real(codes, patterns) }
+  claim if result is some(first) {
+    every other: Violation {
+      not other.precedes(first) or not other.is_real(codes, patterns)
+    }
+  }
 
   for end in 1..codes.size + 1 {
     for index, pattern in patterns {
@@ -28,6 +46,7 @@ pub fn find_first(codes: [Code], patterns: [Pattern<Code>]) -> Violation? {
 
 pub fn find_all(codes: [Code], patterns: [Pattern<Code>]) -> List<Violation> {
   claim every violation: Violation { result.has(violation) == violation.is_real(codes, patterns) }
+  claim are_in_order(result)
 
   var found = List<Violation>()
   for end in 1..codes.size + 1 {
@@ -39,6 +58,7 @@ pub fn find_all(codes: [Code], patterns: [Pattern<Code>]) -> List<Violation> {
             == (violation.is_real(codes, patterns) and violation.is_passed(end, index, before))
         }
 
+        invariant are_in_order(found)
         decreases before
 
         found.push(Violation { pattern: index, start, end })
