@@ -2,13 +2,15 @@
 
 pub module
 
+part proofs/grower
+
 import random { Rng }
 import ./src/codebook { Codebook }
 import ./src/draft { Draft }
 import ./src/lottery { Lottery }
 import ./src/patterns { Code, is_clean }
 import ./src/search { Search }
-import ./src/spelling
+import ./src/spelling { decoded, is_alphabet, spells, spells_patterns }
 import ./src/violations
 
 // Something to avoid, such as `:repeat(up_to(8))`, `:mirror(between(2, 4))` or `:phrase([1, 2])`.
@@ -58,7 +60,16 @@ pub SetupError is Shown {
 
 // Grows a sequence that has none of the patterns. The sequence is the symbols that have been
 // released, which are final, followed by `tail()`, which may still be rewritten.
-pub type Grower<T: Key + Copy + Owned> { symbols: List<T>, search: Search }
+pub type Grower<T: Key + Copy + Owned> {
+  symbols: List<T>,
+  search: Search,
+  // These are only for claims, and a build drops them.
+  pub readonly rules: ProofOnly<Rules<T>>,
+  codebook: ProofOnly<Codebook<T>>,
+}
+  claim @symbols.is_prefix_of(@codebook.alphabet()) and @symbols.size == @rules.symbols.size
+  claim follows(@search, @rules, @codebook.alphabet())
+  claim @rules.allow(@released(), @revisable()) and @revisable().size <= @rules.tail_size
 
 // The last `tail_size` symbols stay revisable. A longer tail gets stuck less often, but releases
 // later, and can take exponentially longer to search.
@@ -71,24 +82,47 @@ pub fn Grower.new(
   tail_size: Size,
   after: [T] = [],
 ) -> Grower<T> fails SetupError {
+  claim fails == not (are_usable(symbols) and is_clean(after, avoid))
+  claim if fails :no_symbols {
+    every entry in symbols { entry.weight == 0 }
+  }
+
+  claim if fails :duplicate_symbol(index) { is_duplicate(symbols, index) }
+  claim if fails :invalid_start(found) { found.is_real(after, avoid) }
+  claim if succeeds {
+    result.rules == Rules { symbols, avoid, tail_size }
+      and result.released() == after
+      and result.revisable().size == 0
+  }
+
+  claim terminates
+
   if symbols.all(entry => entry.weight == 0) { fail :no_symbols }
 
   // These are encoded first, so that a symbol's code is its index.
   var codebook = Codebook<T>.new()
   for index, entry in symbols {
+    invariant codebook.alphabet() == symbols[..index].map(earlier => earlier.symbol)
+
     if codebook.encode(entry.symbol) != index { fail :duplicate_symbol(index) }
   }
 
   lottery = Lottery.new(symbols.map(entry => entry.weight))
-  draft = released_draft(codebook.encode_all(after), codebook.encode_patterns(avoid))
+  start = codebook.encode_all(after)
+  coded = codebook.encode_patterns(avoid)
+  proof spelling.same_violations(codebook.alphabet(), start, after, coded, avoid)
+  draft = released_draft(start, coded)
   Grower {
     symbols: symbols.map(entry => entry.symbol),
     search: Search.new(lottery, draft, tail_size),
+    rules: proof_only(Rules { symbols, avoid, tail_size }),
+    codebook: proof_only(codebook),
   }
 }
 
 fn released_draft(codes: [Code], avoid: [Pattern<Code>]) -> Draft fails SetupError {
   claim fails == not is_clean(codes, avoid)
+  claim if fails { fails :invalid_start(found) and found.is_real(codes, avoid) }
   claim if succeeds {
     result.released() == codes and result.open().size == 0 and result.patterns == avoid
   }
@@ -112,12 +146,36 @@ pub fn Grower.next(edit self, edit rng: Rng) -> T fails Stuck {
 // `next` to bring your own random numbers, or to stop a long search and carry on later. The numbers
 // should be spread evenly over a range that's much larger than the sum of the weights.
 pub fn Grower.step(edit self, number: u64) -> T? fails Stuck {
-  code = try @search.step(number)
-  @symbols[code]
+  // What's released is exactly what's returned, and it's returned when the tail is full.
+  claim if succeeds and result is some(symbol) {
+    @released() == (old self).released() + [symbol]
+      and @rules.plays(symbol)
+      and (old self).revisable().size == @rules.tail_size
+  } else {
+    @released() == (old self).released()
+  }
+
+  // The sequence never shrinks, and only changes in order to grow by one.
+  claim @revisable().size >= (old self).revisable().size and @rules == old @rules
+  claim @sequence() == (old self).sequence() or @sequence().size == (old self).sequence().size + 1
+
+  // It's only stuck if it has to be, and then nothing changes. Otherwise it gets somewhere.
+  claim if fails { @is_stuck() and identical(self, old self) }
+  claim fails or @sequence() != (old self).sequence() or @steps_left() < (old self).steps_left()
+  claim terminates
+
+  proof stuck_alike(@search, @rules, @codebook.alphabet())
+  code = @search.step(number)
+  proof keeps_rules(@search, @rules, @codebook.alphabet())
+  @symbols[try code]
 }
 
 // The symbols that follow those released. They always make a valid ending, even when it's stuck.
-pub fn Grower.tail(self) -> List<T> { @search.tail.map(code => @symbols[code]) }
+pub fn Grower.tail(self) -> List<T> {
+  claim result == @revisable()
+
+  @search.tail.map(code => @symbols[code])
+}
 
 // No valid sequence is as long as was asked for. `longest` is as long as one can be.
 pub data Impossible<T: Owned> { longest: List<T> }
@@ -194,3 +252,49 @@ fn encode<T: Key + Copy + Owned>(
   proof spelling.same_violations(codebook.alphabet(), codes, sequence, coded, avoid)
   (codes, coded)
 }
+
+// The claims above are written in terms of these definitions, and those in src/patterns.stet.
+
+// What a Grower was asked for.
+pub data Rules<T: Key + Owned> {
+  symbols: List<Weighted<T>>,
+  avoid: List<Pattern<T>>,
+  tail_size: Size,
+}
+
+pub spec fn Rules.plays(self, symbol: T) -> Bool {
+  any entry in @symbols { entry.symbol == symbol and entry.weight > 0 }
+}
+
+// Whether `ending` could be grown after `start`.
+pub spec fn Rules.allow(self, start: [T], ending: [T]) -> Bool {
+  is_clean(start + ending, @avoid) and every symbol in ending { @plays(symbol) }
+}
+
+pub spec fn are_usable<T: Key + Owned>(symbols: [Weighted<T>]) -> Bool {
+  (any entry in symbols { entry.weight > 0 })
+    and every index in 0..symbols.size { not is_duplicate(symbols, index) }
+}
+
+pub spec fn is_duplicate<T: Key + Owned>(symbols: [Weighted<T>], index: Int) -> Bool {
+  index < symbols.size
+    and any earlier in 0..index { symbols[earlier].symbol == symbols[index].symbol }
+}
+
+// The sequence that's being continued, and then every symbol that has been released.
+pub spec fn Grower.released(self) -> [T] { decoded(@codebook.alphabet(), @search.released()) }
+
+// What `tail()` returns.
+pub spec fn Grower.revisable(self) -> [T] { decoded(@codebook.alphabet(), @search.tail.items()) }
+
+pub spec fn Grower.sequence(self) -> [T] { @released() + @revisable() }
+
+// Whether no way of rewriting the tail makes the sequence longer.
+pub spec fn Grower.is_stuck(self) -> Bool {
+  every ending: List<T> {
+    ending.size <= @revisable().size or not @rules.allow(@released(), ending)
+  }
+}
+
+// No more steps than this can pass before the sequence grows or it's stuck.
+pub spec fn Grower.steps_left(self) -> Int { @search.steps_left() }

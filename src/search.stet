@@ -19,10 +19,10 @@ pub Stuck is Shown {
 }
 
 pub type Search {
-  lottery: Lottery,
-  tail_size: Size,
+  pub readonly lottery: Lottery,
+  pub readonly tail_size: Size,
   pub readonly tail: Deque<Code>,
-  draft: Draft,
+  pub readonly draft: Draft,
   // How many codes at the start of the tail the draft still shares.
   shared: Size,
   // The codes that lead nowhere, for each open place in the draft and for the next place.

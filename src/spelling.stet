@@ -15,6 +15,12 @@ pub spec fn spells<T: Key + Owned>(alphabet: [T], codes: [Code], symbols: [T]) -
     and every at, code in codes { code < alphabet.size and alphabet[code] == symbols[at] }
 }
 
+pub spec fn decoded<T: Key + Owned>(alphabet: [T], codes: [Code]) -> [T] {
+  require every code in codes { code < alphabet.size }
+
+  codes.map(code => alphabet[code])
+}
+
 pub spec fn spells_pattern<T: Key + Owned>(
   alphabet: [T],
   coded: Pattern<Code>,
