@@ -133,9 +133,28 @@ fn released_draft(codes: [Code], avoid: [Pattern<Code>]) -> Draft fails SetupErr
 
 // Grows the sequence until a symbol leaves the tail, and returns that symbol.
 pub fn Grower.next(edit self, edit rng: Rng) -> T fails Stuck {
+  spec before = (old self).released()
+  claim @released() == if succeeds { before + [result] } else { before }
+  claim @rules == old @rules
+
+  // It succeeds if the rules allow a symbol and a full tail after it, and is stuck if they don't.
+  claim if succeeds {
+    @rules.allow(before, [result] + @revisable()) and @revisable().size == @rules.tail_size
+  }
+
+  claim if fails { @is_stuck() }
+
+  // Getting stuck may leave a longer tail, and otherwise leaves the same one.
+  claim if fails {
+    @revisable() == (old self).revisable() or @revisable().size > (old self).revisable().size
+  }
+
   claim terminates
 
   loop {
+    invariant @released() == before and @rules == old @rules
+    invariant @revisable() == (old self).revisable()
+      or @revisable().size > (old self).revisable().size
     decreases (@search.room(), @search.steps_left())
 
     if @step(rng.next()) is some(symbol) { return symbol }
@@ -194,11 +213,20 @@ pub fn generate<T: Key + Copy + Owned>(
   size: Size,
   edit rng: Rng,
 ) -> List<T> fails SetupError | Impossible<T> {
-  claim if succeeds { result.size == size }
+  spec rules = Rules { symbols, avoid, tail_size: size }
+  claim if succeeds { result.size == size and rules.allow([], result) }
+  claim (fails SetupError(_)) == not are_usable(symbols)
+  claim if fails Impossible(failure) {
+    failure.longest.size < size and rules.allow([], failure.longest) and every other: List<T> {
+      other.size <= failure.longest.size or not rules.allow([], other)
+    }
+  }
+
   claim terminates
 
   var grower = Grower<T>.new(symbols, avoid, tail_size: size)
   while grower.search.tail.size < size {
+    invariant grower.rules == rules and grower.released().size == 0
     decreases (grower.search.room(), grower.search.steps_left())
 
     _ = grower.step(rng.next()) catch _ { fail Impossible { longest: grower.tail() } }
