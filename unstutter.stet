@@ -7,6 +7,7 @@ part proofs/grower
 import random { Rng }
 import ./src/codebook { Codebook }
 import ./src/draft { Draft }
+import ./src/endings { block_too_long }
 import ./src/lottery { Lottery }
 import ./src/patterns { Code, is_clean }
 import ./src/search { Search }
@@ -96,6 +97,7 @@ pub fn Grower.new(
   }
 
   claim terminates
+  claim never panics except [Lottery.new, block_too_long]
 
   if symbols.all(entry => entry.weight == 0) { fail :no_symbols }
 
@@ -150,6 +152,7 @@ pub fn Grower.next(edit self, edit rng: Rng) -> T fails Stuck {
   }
 
   claim terminates
+  claim never panics except [block_too_long]
 
   loop {
     invariant @released() == before and @rules == old @rules
@@ -182,6 +185,7 @@ pub fn Grower.step(edit self, number: u64) -> T? fails Stuck {
   claim if fails { @is_stuck() and identical(self, old self) }
   claim fails or @sequence() != (old self).sequence() or @steps_left() < (old self).steps_left()
   claim terminates
+  claim never panics except [block_too_long]
 
   proof stuck_alike(@search, @rules, @codebook.alphabet())
   code = @search.step(number)
@@ -192,6 +196,7 @@ pub fn Grower.step(edit self, number: u64) -> T? fails Stuck {
 // The symbols that follow those released. They always make a valid ending, even when it's stuck.
 pub fn Grower.tail(self) -> List<T> {
   claim result == @revisable()
+  claim never panics
 
   @search.tail.map(code => @symbols[code])
 }
@@ -223,6 +228,7 @@ pub fn generate<T: Key + Copy + Owned>(
   }
 
   claim terminates
+  claim never panics except [Lottery.new, block_too_long]
 
   var grower = Grower<T>.new(symbols, avoid, tail_size: size)
   while grower.search.tail.size < size {
@@ -244,6 +250,7 @@ pub fn find_violations<T: Key + Copy + Owned>(
   claim every violation: Violation { result.has(violation) == violation.is_real(sequence, avoid) }
   claim violations.are_in_order(result)
   claim terminates
+  claim never panics except [block_too_long]
 
   (codes, coded) = encode(sequence, avoid)
   violations.find_all(codes, coded)
@@ -260,6 +267,7 @@ pub fn first_violation<T: Key + Copy + Owned>(sequence: [T], avoid: [Pattern<T>]
   }
 
   claim terminates
+  claim never panics except [block_too_long]
 
   (codes, coded) = encode(sequence, avoid)
   violations.find_first(codes, coded)

@@ -82,7 +82,8 @@ fn find_rearrangement(codes: [Code], blocks: Blocks, before: Size) -> Size? {
     start = end - 2 * block
     middle = end - block
     of_last += scramble(codes[middle])
-    of_both += scramble(codes[start]) + scramble(codes[start + 1])
+    of_both =
+      of_both.checked_add(scramble(codes[start]) + scramble(codes[start + 1])) else block_too_long()
     prove of_both == fingerprint(codes[start..middle]) + of_last
     proof permutation_sum(codes[start..middle], codes[middle..], code => scramble(code))
     if of_both - of_last != of_last or block < blocks.shortest or start >= before { continue }
@@ -91,6 +92,9 @@ fn find_rearrangement(codes: [Code], blocks: Blocks, before: Size) -> Size? {
 
   none
 }
+
+// Wider sums would rule this out, but they slow the search by a fifth.
+pub fn block_too_long() -> never { panic("a block of over 2^38 symbols is too long to compare") }
 
 spec fn fingerprint(block: [Code]) -> Int { block.sum(code => scramble(code)) }
 

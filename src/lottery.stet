@@ -40,6 +40,7 @@ pub proof fn only_so_many(lottery: Lottery, ruled_out: CodeSet) {
   pigeonhole_in_range(ruled_out.codes, code => code, 0, lottery.size())
 }
 
+// This panics if the weights add up to more than an Int holds, which takes over 2^31 symbols.
 pub fn Lottery.new(weights: [u32]) -> Lottery {
   claim every code: Code {
     result.offers(code) == (code < weights.size and weights[code] > 0)
@@ -65,6 +66,7 @@ pub fn Lottery.draw(self, number: u64, ruled_out: CodeSet) -> Code? {
   // This numbers only the tickets that are left, so it has to step over the others.
   var ticket = Int(number % u64(tickets))
   for at, code in ruled_out.codes {
+    invariant ticket >= 0
     invariant ticket + ruled_out.codes[at..].sum(other => @weight(other)) < @total()
 
     // The ticket belongs to none of the codes that have been passed.
