@@ -1,0 +1,128 @@
+// Claims about whole runs, made as a user would make them. A generic function is only proved for
+// the types that something gives it, so these also prove the package for Text.
+import random { Rng }
+import ./src/patterns { is_clean, matches }
+import ./unstutter { Grower, Pattern, Weighted, find_violations, first_violation, generate }
+
+// Takes up to `count` symbols from a new Grower, and finishes with its tail, even if it got stuck.
+pub fn play(
+  symbols: [Weighted<Text>],
+  avoid: [Pattern<Text>],
+  tail_size: Size,
+  start: [Text],
+  count: Size,
+  edit rng: Rng,
+) -> List<Text> fails unstutter.SetupError {
+  claim if succeeds { start.is_prefix_of(result) and never_stutters(result, avoid) }
+  claim if succeeds {
+    every symbol in result[start.size..] {
+      symbols.any(entry => entry.symbol == symbol and entry.weight > 0)
+    }
+  }
+
+  var grower = Grower<Text>.new(symbols, avoid, tail_size, after: start), played = copy start
+  spec rules = grower.rules
+  for _ in 0..count {
+    invariant played == grower.released() and grower.rules == rules
+    invariant start.is_prefix_of(played)
+      and every symbol in played[start.size..] { rules.plays(symbol) }
+
+    symbol = grower.next(edit rng) catch _ { break }
+    played.push(symbol)
+  }
+
+  played.append(grower.tail())
+  proof clean_never_stutters(played, avoid)
+  played
+}
+
+pub fn play_all_at_once(
+  symbols: [Weighted<Text>],
+  avoid: [Pattern<Text>],
+  size: Size,
+  edit rng: Rng,
+) -> List<Text> {
+  claim if succeeds { never_stutters(result, avoid) }
+
+  sequence = generate(symbols, avoid, size, edit rng)
+  proof clean_never_stutters(sequence, avoid)
+  sequence
+}
+
+pub fn finders_agree(sequence: [Text], avoid: [Pattern<Text>]) -> Bool {
+  claim result
+
+  first = first_violation(sequence, avoid)
+  found = find_violations(sequence, avoid)
+  prove found.size == 0 or found.has(found[0])
+  prove if first is some(violation) { found.has(violation) }
+  first == found.first()
+}
+
+// This says what a listener mustn't hear without using the definitions in src/patterns.stet, so
+// that a slip in those can't hide one in the code.
+spec fn never_stutters(played: [Text], avoid: [Pattern<Text>]) -> Bool {
+  every pattern in avoid {
+    every at in 0..played.size {
+      every size in 1..=played.size - at {
+        not is_heard(pattern, played[at..at + size], played[at + size..])
+      }
+    }
+  }
+}
+
+// Whether a block, and what comes after it, make the pattern.
+spec fn is_heard(pattern: Pattern<Text>, block: [Text], rest: [Text]) -> Bool {
+  match pattern {
+    :repeat(blocks) => counts(blocks, block) and block.is_prefix_of(rest)
+    :repeat_times(times, blocks) => counts(blocks, block)
+      and rest.size >= (times - 1) * block.size
+      and rest[..(times - 1) * block.size].is_prefix_of(block + rest)
+    :mirror(blocks) => counts(blocks, block)
+      and rest.size > 0
+      and (block.reversed().is_prefix_of(rest) or block.reversed().is_prefix_of(rest[1..]))
+    :rearrangement(blocks) => counts(blocks, block)
+      and rest.size >= block.size
+      and is_permutation(block, rest[..block.size])
+    :phrase(phrase) => block == phrase
+  }
+}
+
+spec fn counts(blocks: unstutter.Blocks, block: [Text]) -> Bool {
+  blocks.shortest <= block.size <= blocks.longest
+}
+
+proof fn clean_never_stutters(played: [Text], avoid: [Pattern<Text>]) {
+  require is_clean(played, avoid)
+  claim never_stutters(played, avoid)
+
+  prove every pattern in avoid {
+    every at in 0..played.size {
+      every size in 1..=played.size - at {
+        not is_heard(pattern, played[at..at + size], played[at + size..])
+      }
+    }
+  } by {
+    heard_is_matched(pattern, played[at..], size)
+  }
+}
+
+proof fn heard_is_matched(pattern: Pattern<Text>, played: [Text], size: Int) {
+  require 1 <= size <= played.size
+  claim if is_heard(pattern, played[..size], played[size..]) {
+    any end in 1..=played.size { matches(pattern, played[..end]) }
+  }
+
+  if is_heard(pattern, played[..size], played[size..]) {
+    if pattern is :repeat_times(times, _) {
+      prove times * size / times == size
+      prove matches(pattern, played[..times * size])
+    } else if pattern is :phrase(_) {
+      prove matches(pattern, played[..size])
+    } else if pattern is :mirror(_) and not played[..size].reversed().is_prefix_of(played[size..]) {
+      prove matches(pattern, played[..2 * size + 1])
+    } else {
+      prove matches(pattern, played[..2 * size])
+    }
+  }
+}
