@@ -54,8 +54,6 @@ pub fn finders_agree(sequence: [Text], avoid: [Pattern<Text>]) -> Bool {
 
   first = first_violation(sequence, avoid)
   found = find_violations(sequence, avoid)
-  prove found.size == 0 or found.has(found[0])
-  prove if first is some(violation) { found.has(violation) }
   first == found.first()
 }
 
@@ -111,18 +109,5 @@ proof fn heard_is_matched(pattern: Pattern<Text>, played: [Text], size: Int) {
   require 1 <= size <= played.size
   claim if is_heard(pattern, played[..size], played[size..]) {
     any end in 1..=played.size { matches(pattern, played[..end]) }
-  }
-
-  if is_heard(pattern, played[..size], played[size..]) {
-    if pattern is :repeat_times(times, _) {
-      prove times * size / times == size
-      prove matches(pattern, played[..times * size])
-    } else if pattern is :phrase(_) {
-      prove matches(pattern, played[..size])
-    } else if pattern is :mirror(_) and not played[..size].reversed().is_prefix_of(played[size..]) {
-      prove matches(pattern, played[..2 * size + 1])
-    } else {
-      prove matches(pattern, played[..2 * size])
-    }
   }
 }

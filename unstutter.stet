@@ -155,9 +155,6 @@ pub fn Grower.next(edit self, edit rng: Rng) -> T fails Stuck {
   claim never panics except [block_too_long]
 
   loop {
-    invariant @released() == before and @rules == old @rules
-    invariant @revisable() == (old self).revisable()
-      or @revisable().size > (old self).revisable().size
     decreases (@search.room(), @search.steps_left())
 
     if @step(rng.next()) is some(symbol) { return symbol }

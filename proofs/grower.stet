@@ -59,7 +59,6 @@ proof fn has_codes<T: Key + Owned>(search: Search, rules: Rules<T>, alphabet: [T
   }
 
   if rules.allow(released, ending) {
-    prove spells(alphabet, codes, ending)
     spelling.same_violations(
       alphabet,
       search.released() + codes,

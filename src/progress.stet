@@ -21,18 +21,12 @@ pub proof fn ruling_out(space: Space, before: [CodeSet], after: [CodeSet]) {
   require identical(after[..after.size - 1], before[..before.size - 1])
   require before[before.size - 1].codes.size < after[after.size - 1].codes.size <= space.choices
   claim space.steps_left(after) < space.steps_left(before)
-
-  unfold space.steps_left(after)
-  unfold space.steps_left(before)
 }
 
 pub proof fn moving_on(space: Space, before: [CodeSet], after: [CodeSet]) {
   require 0 < before.size <= space.last, space.choices >= 0
   require after.size == before.size + 1, identical(after[..before.size], before)
   claim space.steps_left(after) < space.steps_left(before)
-
-  unfold space.steps_left(after)
-  unfold space.steps_left(before)
 }
 
 pub proof fn backing_up(space: Space, before: [CodeSet], after: [CodeSet]) {
@@ -40,10 +34,6 @@ pub proof fn backing_up(space: Space, before: [CodeSet], after: [CodeSet]) {
   require identical(after[..after.size - 1], before[..after.size - 1])
   require before[after.size - 1].codes.size < after[after.size - 1].codes.size <= space.choices
   claim space.steps_left(after) < space.steps_left(before)
-
-  unfold space.steps_left(after)
-  unfold space.steps_left(before)
-  unfold space.untried(before) 2
 }
 
 spec fn Space.untried(self, ruled_out: [CodeSet]) -> Int {

@@ -101,6 +101,7 @@ pub fn Search.step(edit self, number: u64) -> Code? fails Stuck {
 
   @ruled_out.push_back(CodeSet.new())
   if place < @tail.size {
+    // Regrowing an erased place doesn't make the sequence longer, but it's still progress.
     proof progress.moving_on(@space(), before, @ruled_out.items())
     return none
   }

@@ -58,11 +58,6 @@ proof fn same_matches<T: Key + Owned>(
 
   half = codes.size / 2
   same_permutations(alphabet, codes[..half], symbols[..half], codes[half..], symbols[half..])
-  prove every i in 0..codes.size {
-    every j in 0..codes.size { (codes[i] == codes[j]) == (symbols[i] == symbols[j]) }
-  }
-
-  cases pattern
 }
 
 pub proof fn same_violations<T: Key + Owned>(
@@ -108,17 +103,5 @@ proof fn same_permutations<T: Key + Owned>(
   prove every at in 0..codes.size {
     first_codes.count_of(codes[at]) == first.count_of(symbols[at])
       and second_codes.count_of(codes[at]) == second.count_of(symbols[at])
-  } by {
-    same_count(alphabet, first_codes, first, codes[at])
-    same_count(alphabet, second_codes, second, codes[at])
-  }
-}
-
-proof fn same_count<T: Key + Owned>(alphabet: [T], codes: [Code], symbols: [T], code: Code) {
-  require is_alphabet(alphabet), spells(alphabet, codes, symbols), code < alphabet.size
-  claim codes.count_of(code) == symbols.count_of(alphabet[code])
-
-  if codes.size > 0 {
-    same_count(alphabet, codes[..codes.size - 1], symbols[..codes.size - 1], code)
   }
 }

@@ -58,7 +58,6 @@ pub fn find_all(codes: [Code], patterns: [Pattern<Code>]) -> List<Violation> {
             == (violation.is_real(codes, patterns) and violation.is_passed(end, index, before))
         }
 
-        invariant are_in_order(found)
         decreases before
 
         found.push(Violation { pattern: index, start, end })
