@@ -53,6 +53,20 @@ test "a tail is regrown at the same odds, without what led nowhere" {
   expect model.tally(replacements) == [0, 3, 2, 1]
 }
 
+test "large weights keep their exact odds" {
+  most = u32.max_value()
+  heavy: List<Weighted<Note>> = [
+    Weighted { symbol: :a, weight: most },
+    Weighted { symbol: :b, weight: 70_000 },
+    Weighted { symbol: :c, weight: 1 },
+  ]
+
+  var grower = Grower<Note>.new(heavy, [], tail_size: 0)
+  offsets: List<Int> = [-1, 0, 69_999, 70_000, 70_001]
+  picks = offsets.map(offset => grower.step(u64(Int(most) + offset)))
+  expect picks == [:a, :b, :b, :c, :a]
+}
+
 test "after each note, the others follow in proportion to their weights" {
   var grower = Grower<Note>.new(symbols, [:repeat(up_to(1))], tail_size: each(0, 4))
   var rng = random.new(1)
