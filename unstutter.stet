@@ -193,6 +193,7 @@ pub fn Grower.step(edit self, number: u64) -> T? fails Stuck {
 // The symbols that follow those released. They always make a valid ending, even when it's stuck.
 pub fn Grower.tail(self) -> List<T> {
   claim result == @revisable()
+  claim terminates
   claim never panics
 
   @search.tail.map(code => @symbols[code])
