@@ -8,10 +8,11 @@
 ## Rules that must always hold
 1. My sequence never contains a pattern that I forbade, up to the block length that I chose.
 2. A symbol that was released to me is never taken back, and it's released as soon as it leaves the tail.
-3. I'm told that it's stuck exactly when no way of rewriting the tail makes the sequence longer.
+3. I'm told that it's stuck exactly when no way of rewriting the tail makes the sequence longer. A search always ends, one way or the other.
 4. Getting stuck costs me nothing: the valid sequence so far is still there, tail and all.
 5. When I check a sequence, every violation is reported, and nothing else is.
 6. Only my symbols are played, at the odds that I gave, and the same random numbers give the same sequence.
+7. When I ask for an exact length, I get it if any valid sequence is that long, and otherwise I get a longest one.
 
 ## Other rules
 - An empty phrase forbids nothing, and a phrase may name symbols that are never played.
@@ -19,3 +20,4 @@
 - A pattern that's listed twice has its violations reported twice, once for each index.
 - The step that releases a symbol may also rewrite the tail, so that symbol needn't be the one that `tail()` last showed first.
 - `next` and `generate` take one number from the generator for each step, even a step that erases.
+- A step's number, modulo the total weight of the symbols that are left, picks among them in the order that they were listed.

@@ -82,16 +82,23 @@ These were measured with even weights and one seed:
 No tail helps if there are too few symbols: two can avoid repeats for only 3 places, and three can avoid rearrangements for only 7. A Grower forgets what no pattern can reach, so its memory doesn't grow with the sequence.
 
 ## What's proved
-Inside the package, symbols are numbers. These are proved of the numbered sequence, for all patterns, weights and random numbers, against the patterns' definitions in src/patterns.stet:
-- After every step, what was released plus the tail has no forbidden pattern, and every symbol that was grown has a weight above 0.
-- A released symbol is never taken back. A step releases exactly the symbol that it returns, and only when the tail is full.
-- The sequence never shrinks, and only changes in order to grow by one.
-- It says that it's stuck only if no way of rewriting the tail makes the sequence longer, and then it changes nothing.
-- `find_violations` reports every violation and nothing else, and `first_violation` reports a real one exactly when there is one.
+These are proved of the calls above, for all symbols, patterns, weights, starts and random numbers:
+- After every step, what was released plus the tail has no forbidden pattern, even across the join with `after`. Every symbol that was grown is one of yours, with a weight above 0.
+- A released symbol is never taken back. `step` and `next` release exactly the symbol that they return, and only when the tail is full. The tail is never longer than you asked for.
+- The sequence never shrinks, and a step only changes it in order to grow it by one.
+- It says that it's stuck only if no way of rewriting the tail makes the sequence longer. A `step` that says so changes nothing. A `next` that says so releases nothing, and leaves the same tail or a longer one.
+- Every call comes to an end, and so does calling `step` until the sequence grows or is stuck. So `next` returns a symbol exactly when one can be played with a full tail after it. The proof doesn't say that this is quick.
+- `generate` returns a sequence of your size, from your symbols and with no forbidden pattern, whenever there is one. Otherwise `Impossible` holds a valid sequence, and none is longer.
+- `Grower.new` and `generate` give a `SetupError` only for the reasons above, and always for those. The reason that `Grower.new` gives is true.
+- `find_violations` reports every violation once, in order, and nothing else. `first_violation` returns the first of those.
+- None of these calls panics, short of running out of memory, or overflowing a sum with over 2^31 symbols or a block of over 2^38. Those two sums are checked at run time, as are the block lengths and times in your patterns.
 
-These are only tested, mostly against the slow model in tests/model.tests:
-- Turning your symbols into numbers and back, and the code in unstutter.stet that sets up the search and loops over its steps.
-- That a search comes to an end, by growing or by saying that it's stuck, and that `Impossible` holds a longest sequence.
-- The odds, the order of violations, the bound on memory, and that a seed repeats its sequence.
+The patterns are defined in src/patterns.stet, and the other terms at the end of unstutter.stet. proved.stet words the patterns a second way, and proves that a whole run has none of them.
 
-Some indexes and sums are checked at run time.
+The prover checks generic code one type at a time. All of this is proved with Int and with Text as the symbol type. Other types run the same code, and the tests use Char and a variant. To have it proved for yours, put a claim on a function of your own that makes the calls, as proved.stet does.
+
+These are only tested:
+- The odds. Each step is compared with a plain grower that draws from a bag (tests/model.tests), including after symbols are ruled out and the tail is regrown.
+- That a seed repeats its sequence, and that `next` and `generate` take one number for each step.
+- That old symbols are forgotten, which is what bounds the memory.
+- That the definitions forbid no more than the table of patterns says, and the helpers `evenly`, `up_to` and `between`.
