@@ -1,0 +1,23 @@
+import random
+import tasks
+import unstutter { Grower, evenly, up_to }
+
+// A copy of the history takes 400 KB, so there's room to check it, but not for each Grower to keep.
+const limits = tasks.Limits { memory: 8 << 20 }
+
+test "Growers that continue a long history don't each keep it" {
+  history = List.filled_by(50_000, at => at % 5)
+  plays = each(0, 100)
+  kept = tasks.isolated(limits, () => {
+    var rng = random.new(1), growers = List<Grower<Int>>()
+    for _ in 0..100 {
+      var grower = Grower<Int>.new(evenly([0, 1, 2, 3, 4]), [:repeat(up_to(2))], 8, after: history)
+      for _ in 0..plays { _ = grower.next(edit rng) }
+      growers.push(grower)
+    }
+
+    growers.size
+  })
+
+  expect kept == 100
+}
