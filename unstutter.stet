@@ -129,6 +129,8 @@ fn released_draft(codes: [Code], avoid: [Pattern<Code>]) -> Draft fails SetupErr
     result.released() == codes and result.open().size == 0 and result.patterns == avoid
   }
 
+  claim if succeeds { result.remembered() <= result.reach }
+
   if violations.find_first(codes, avoid) is some(found) { fail :invalid_start(found) }
   Draft.new(copy avoid, copy codes)
 }

@@ -7,17 +7,22 @@ import ./patterns { Code, Pattern, is_clean, longest_span, matches }
 // once no pattern can reach back to them, so an endless sequence needs only bounded memory.
 pub type Draft {
   pub readonly patterns: List<Pattern<Code>>,
-  reach: i128,
+  // The longest span of any of the patterns.
+  pub readonly reach: i128,
   forgotten: ProofOnly<List<Code>>,
   window: List<Code>,
   floor: Size,
 }
   claim @floor <= @window.size
   claim every pattern in @patterns { longest_span(pattern) <= @reach }
+  claim @reach == 0 or any pattern in @patterns { longest_span(pattern) == @reach }
   claim @reach >= 0 and (@forgotten.size == 0 or @floor >= @reach)
   claim is_clean(@forgotten + @window, @patterns)
 
 pub spec fn Draft.released(self) -> [Code] { @forgotten + @window[..@floor] }
+
+// How many of the released codes are still in memory.
+pub spec fn Draft.remembered(self) -> Int { @floor }
 
 pub fn Draft.open(self) -> [Code] { @window[@floor..] }
 
@@ -25,6 +30,7 @@ pub fn Draft.new(take patterns: List<Pattern<Code>>, take released: List<Code> =
   proved require is_clean(released, patterns)
   claim result.released() == old released and result.open().size == 0
   claim result.patterns == old patterns
+  claim result.remembered() <= result.reach
 
   var reach: i128 = 0
   for pattern in patterns { reach = max(reach, longest_span(pattern)) }
@@ -63,6 +69,7 @@ pub fn Draft.release(edit self) {
   require @open().size > 0
   claim @released() == (old self).released() + [(old self).open()[0]]
   claim @open() == (old self).open()[1..] and @patterns == old @patterns
+  claim @remembered() <= 2 * @reach + @open().size
 
   @floor += 1
 

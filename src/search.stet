@@ -39,9 +39,12 @@ pub type Search {
   }
   claim every place, code in @draft.open() { not @ruled_out[place].codes.has(code) }
   claim are_dead_ends(@ruled_out.items(), @released(), @draft.open(), @goal())
+  // What it keeps of the past depends on its settings, and not on how long the sequence is.
+  claim @draft.remembered() <= 2 * @draft.reach + @tail_size
 
 pub fn Search.new(take lottery: Lottery, take draft: Draft, tail_size: Size) -> Search {
   require draft.open().is_empty()
+  proved require draft.remembered() <= draft.reach
   claim result.released() == (old draft).released() and result.tail.size == 0
   claim identical(result.lottery, old lottery) and result.draft.patterns == (old draft).patterns
   claim result.tail_size == tail_size

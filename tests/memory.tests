@@ -3,12 +3,10 @@ import tasks
 import unstutter { Grower, evenly, up_to }
 
 // A copy of the history takes 400 KB, so there's room to check it, but not for each Grower to keep.
-const limits = tasks.Limits { memory: 8 << 20 }
-
 test "Growers that continue a long history don't each keep it" {
   history = List.filled_by(50_000, at => at % 5)
   plays = each(0, 100)
-  kept = tasks.isolated(limits, () => {
+  kept = tasks.isolated(tasks.Limits { memory: 8 << 20 }, () => {
     var rng = random.new(1), growers = List<Grower<Int>>()
     for _ in 0..100 {
       var grower = Grower<Int>.new(evenly([0, 1, 2, 3, 4]), [:repeat(up_to(2))], 8, after: history)
@@ -20,4 +18,16 @@ test "Growers that continue a long history don't each keep it" {
   })
 
   expect kept == 100
+}
+
+// The claims count the codes that are kept, so they can't see a list's spare room.
+test "a Grower doesn't take more memory as it goes on" {
+  last = tasks.isolated(tasks.Limits { memory: 1 << 20 }, () => {
+    var grower = Grower<Int>.new(evenly([0, 1, 2]), [:repeat(up_to(4))], tail_size: 16)
+    var rng = random.new(1)
+    for _ in 0..300_000 { _ = grower.next(edit rng) }
+    grower.tail()
+  })
+
+  expect last.size == 16
 }
