@@ -79,7 +79,7 @@ These were measured with even weights and one seed:
 | 4 | `:rearrangement(up_to(32))` | 32 | stuck after 35,768 |
 | 4 | `:rearrangement(up_to(32))` | 64 | 1.3 s |
 
-No tail helps if there are too few symbols: two can avoid repeats for only 3 places, and three can avoid rearrangements for only 7. A Grower forgets what no pattern can reach, so its memory doesn't grow with the sequence.
+No tail helps if there are too few symbols: two can avoid repeats for only 3 places, and three can avoid rearrangements for only 7. A Grower forgets what no pattern can reach, in `after` too, so its memory doesn't grow with the sequence unless your block lengths are as long as it is.
 
 ## What's proved
 These are proved of the calls above, for all symbols, patterns, weights, starts and random numbers:
@@ -91,6 +91,7 @@ These are proved of the calls above, for all symbols, patterns, weights, starts 
 - `generate` returns a sequence of your size, from your symbols and with no forbidden pattern, whenever there is one. Otherwise `Impossible` holds a valid sequence, and none is longer.
 - `Grower.new` and `generate` give a `SetupError` only for the reasons above, and always for those. The reason that `Grower.new` gives is true.
 - `find_violations` reports every violation once, in order, and nothing else. `first_violation` returns the first of those.
+- A Grower keeps no more of the released symbols than twice the longest stretch that a pattern can span, plus the tail's size.
 - None of these calls panics, short of running out of memory, or overflowing a sum with over 2^31 symbols or a block of over 2^38. Those two sums are checked at run time, as are the block lengths and times in your patterns.
 
 The patterns are defined in src/patterns.stet, and the other terms at the end of unstutter.stet. proved.stet words the patterns a second way, and proves that a whole run has none of them.
@@ -100,5 +101,5 @@ The prover checks generic code one type at a time. All of this is proved with In
 These are only tested:
 - The odds. Each step is compared with a plain grower that draws from a bag (tests/model.tests), including after symbols are ruled out and the tail is regrown.
 - That a seed repeats its sequence, and that `next` and `generate` take one number for each step.
-- That old symbols are forgotten, which is what bounds the memory.
+- That forgetting symbols really frees their memory (tests/memory.tests).
 - That the definitions forbid no more than the table of patterns says, and the helpers `evenly`, `up_to` and `between`.

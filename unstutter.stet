@@ -132,7 +132,7 @@ fn released_draft(codes: [Code], avoid: [Pattern<Code>]) -> Draft fails SetupErr
   claim if succeeds { result.remembered() <= result.reach }
 
   if violations.find_first(codes, avoid) is some(found) { fail :invalid_start(found) }
-  Draft.new(copy avoid, copy codes)
+  Draft.new(copy avoid, codes)
 }
 
 // Grows the sequence until a symbol leaves the tail, and returns that symbol.

@@ -26,15 +26,24 @@ pub spec fn Draft.remembered(self) -> Int { @floor }
 
 pub fn Draft.open(self) -> [Code] { @window[@floor..] }
 
-pub fn Draft.new(take patterns: List<Pattern<Code>>, take released: List<Code> = []) -> Draft {
+pub fn Draft.new(take patterns: List<Pattern<Code>>, released: [Code] = []) -> Draft {
   proved require is_clean(released, patterns)
-  claim result.released() == old released and result.open().size == 0
+  claim result.released() == released and result.open().size == 0
   claim result.patterns == old patterns
   claim result.remembered() <= result.reach
 
   var reach: i128 = 0
   for pattern in patterns { reach = max(reach, longest_span(pattern)) }
-  Draft { patterns, reach, forgotten: proof_only([]), floor: released.size, window: released }
+
+  // Only the end is copied, since a list that held it all would keep that room when it was trimmed.
+  stale = Int(max(0, i128(released.size) - reach))
+  Draft {
+    patterns,
+    reach,
+    forgotten: proof_only(released[..stale]),
+    window: released[stale..],
+    floor: released.size - stale,
+  }
 }
 
 // Adds a code, unless that would complete a pattern.

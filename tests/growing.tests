@@ -214,8 +214,8 @@ test "a pattern is noticed from its full span away, however long the start is" {
     (:phrase([4, 1, 2, 3]), [4, 1, 2, 3]),
   ]
 
-  // The start stops two short of the instance. The next release forgets the lead-in, and the 3 that
-  // would complete the instance still has to be refused.
+  // The start stops two short of the instance. The lead-in is forgotten, and the 3 that would
+  // complete the instance still has to be refused.
   (pattern, instance) = cases[each(0..5)]
   start = List.filled_by(each(0, 1, 7, 20, 1000), at => 100 + at) + instance[..instance.size - 2]
   next_to_last = instance[instance.size - 2]
