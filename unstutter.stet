@@ -8,7 +8,7 @@ import random { Rng }
 import ./src/codebook { Codebook }
 import ./src/draft { Draft }
 import ./src/endings { block_too_long }
-import ./src/lottery { Lottery }
+import ./src/lottery { Lottery, too_many_symbols }
 import ./src/patterns { Code, is_clean }
 import ./src/search { Search }
 import ./src/spelling { decoded, is_alphabet, spells, spells_patterns }
@@ -97,7 +97,7 @@ pub fn Grower.new(
   }
 
   claim terminates
-  claim never panics except [Lottery.new, block_too_long]
+  claim never panics except [too_many_symbols, block_too_long]
 
   if symbols.all(entry => entry.weight == 0) { fail :no_symbols }
 
@@ -228,7 +228,7 @@ pub fn generate<T: Key + Copy + Owned>(
   }
 
   claim terminates
-  claim never panics except [Lottery.new, block_too_long]
+  claim never panics except [too_many_symbols, block_too_long]
 
   var grower = Grower<T>.new(symbols, avoid, tail_size: size)
   while grower.search.tail.size < size {

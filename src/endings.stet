@@ -78,12 +78,13 @@ fn find_rearrangement(codes: [Code], blocks: Blocks, before: Size) -> Size? {
   for block in 1..min(blocks.longest, end / 2) + 1 {
     invariant of_last == fingerprint(codes[end - (block - 1)..])
     invariant of_both == fingerprint(codes[end - 2 * (block - 1)..])
+    invariant of_both <= 2 * (block - 1) * ((1 << 24) - 1)
 
     start = end - 2 * block
     middle = end - block
     of_last += scramble(codes[middle])
-    of_both =
-      of_both.checked_add(scramble(codes[start]) + scramble(codes[start + 1])) else block_too_long()
+    of_both = of_both.checked_add(scramble(codes[start]) + scramble(codes[start + 1]))
+      else block_too_long(block)
     prove of_both == fingerprint(codes[start..middle]) + of_last
     proof permutation_sum(codes[start..middle], codes[middle..], code => scramble(code))
     if of_both - of_last != of_last or block < blocks.shortest or start >= before { continue }
@@ -94,7 +95,11 @@ fn find_rearrangement(codes: [Code], blocks: Blocks, before: Size) -> Size? {
 }
 
 // Wider sums would rule this out, but they slow the search by a fifth.
-pub fn block_too_long() -> never { panic("a block of over 2^38 symbols is too long to compare") }
+pub fn block_too_long(block: Size) -> never {
+  proved require block > 1 << 38
+
+  panic("a block of {block} symbols is too long to compare")
+}
 
 spec fn fingerprint(block: [Code]) -> Int { block.sum(code => scramble(code)) }
 

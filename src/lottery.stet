@@ -40,15 +40,25 @@ pub proof fn only_so_many(lottery: Lottery, ruled_out: CodeSet) {
   pigeonhole_in_range(ruled_out.codes, code => code, 0, lottery.size())
 }
 
-// This panics if the weights add up to more than an Int holds, which takes over 2^31 symbols.
 pub fn Lottery.new(weights: [u32]) -> Lottery {
   claim every code: Code {
     result.offers(code) == (code < weights.size and weights[code] > 0)
   }
 
   var bounds: List<Int> = [0]
-  for code, weight in weights { bounds.push(bounds[code] + weight) }
+  for code, weight in weights {
+    invariant bounds[code] <= code * u32.max_value()
+
+    bounds.push(bounds[code].checked_add(weight) else too_many_symbols(weights.size))
+  }
+
   Lottery { bounds }
+}
+
+pub fn too_many_symbols(count: Size) -> never {
+  proved require count > 1 << 31
+
+  panic("the weights of {count} symbols add up to more than an Int holds")
 }
 
 // Picks among the codes that are left, or returns none if there aren't any. As `number` counts up,
