@@ -94,7 +94,7 @@ These are proved of the calls above, for all symbols, patterns, weights, starts 
 - A Grower keeps no more of the released symbols than twice the longest stretch that a pattern can span, plus the tail's size.
 - None of these calls panics, short of running out of memory, or overflowing a sum with over 2^31 symbols or a block of over 2^38. Those two sums are checked at run time, as are the block lengths and times in your patterns.
 
-The patterns are defined in src/patterns.stet, and the other terms at the end of unstutter.stet. proved.stet words the patterns a second way, and proves that a whole run has none of them.
+The patterns are defined in src/patterns.stet, and the other terms at the end of unstutter.stet. proved.stet words the patterns a second way. For Text, it proves that both wordings forbid exactly the same sequences, and that a whole run has none of the patterns.
 
 The prover checks generic code one type at a time. All of this is proved with Int and with Text as the symbol type. Other types run the same code, and the tests use Char and a variant. To have it proved for yours, put a claim on a function of your own that makes the calls, as proved.stet does.
 
@@ -102,4 +102,4 @@ These are only tested:
 - The odds. Each step is compared with a plain grower that draws from a bag (tests/model.tests), including after symbols are ruled out and the tail is regrown.
 - That a seed repeats its sequence, and that `next` and `generate` take one number for each step.
 - That forgetting symbols really frees their memory (tests/memory.tests).
-- That the definitions forbid no more than the table of patterns says, and the helpers `evenly`, `up_to` and `between`.
+- The examples in the table of patterns, and the helpers `evenly`, `up_to` and `between`.

@@ -42,11 +42,20 @@ pub fn play_all_at_once(
   size: Size,
   edit rng: Rng,
 ) -> List<Text> {
-  claim if succeeds { never_stutters(result, avoid) }
+  claim if succeeds { result.size == size and never_stutters(result, avoid) }
 
   sequence = generate(symbols, avoid, size, edit rng)
   proof clean_never_stutters(sequence, avoid)
   sequence
+}
+
+// Definitions that forbade too much would report false violations, and get a Grower stuck early.
+pub fn passes_the_check(sequence: [Text], avoid: [Pattern<Text>]) -> Bool {
+  claim result == never_stutters(sequence, avoid)
+
+  proof if is_clean(sequence, avoid) { clean_never_stutters(sequence, avoid) }
+  proof if never_stutters(sequence, avoid) { unheard_is_clean(sequence, avoid) }
+  first_violation(sequence, avoid) is none
 }
 
 pub fn finders_agree(sequence: [Text], avoid: [Pattern<Text>]) -> Bool {
@@ -110,4 +119,32 @@ proof fn heard_is_matched(pattern: Pattern<Text>, played: [Text], size: Int) {
   claim if is_heard(pattern, played[..size], played[size..]) {
     any end in 1..=played.size { matches(pattern, played[..end]) }
   }
+}
+
+proof fn unheard_is_clean(played: [Text], avoid: [Pattern<Text>]) {
+  require never_stutters(played, avoid)
+  claim is_clean(played, avoid)
+
+  prove every pattern in avoid {
+    every end in 0..=played.size {
+      every start in 0..end { not matches(pattern, played[start..end]) }
+    }
+  } by {
+    matched_is_heard(pattern, played[start..], end - start)
+  }
+}
+
+proof fn matched_is_heard(pattern: Pattern<Text>, played: [Text], end: Int) {
+  require 1 <= end <= played.size
+  claim if matches(pattern, played[..end]) {
+    any size in 1..=played.size { is_heard(pattern, played[..size], played[size..]) }
+  }
+
+  size = match pattern {
+    :repeat(_) | :mirror(_) | :rearrangement(_) => end / 2
+    :repeat_times(times, _) => end / times
+    :phrase(_) => end
+  }
+
+  prove if matches(pattern, played[..end]) { is_heard(pattern, played[..size], played[size..]) }
 }
