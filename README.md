@@ -89,7 +89,7 @@ These are proved of the calls above, for all symbols, patterns, weights, starts 
 - It says that it's stuck only if no way of rewriting the tail makes the sequence longer. A `step` that says so changes nothing. A `next` that says so releases nothing, and leaves the same tail or a longer one.
 - Every call comes to an end, and so does calling `step` until the sequence grows or is stuck. So `next` returns a symbol exactly when one can be played with a full tail after it. The proof doesn't say that this is quick.
 - `generate` returns a sequence of your size, from your symbols and with no forbidden pattern, whenever there is one. Otherwise `Impossible` holds a valid sequence, and none is longer.
-- `Grower.new` and `generate` give a `SetupError` only for the reasons above, and always for those. The reason that `Grower.new` gives is true.
+- `Grower.new` and `generate` give a `SetupError` only for the reasons above, and always for those. The reason that they give is true.
 - `find_violations` reports every violation once, in order, and nothing else. `first_violation` returns the first of those.
 - A Grower keeps no more of the released symbols than twice the longest stretch that a pattern can span, plus the tail's size.
 - None of these calls panics, short of running out of memory, or overflowing a sum with over 2^31 symbols or a block of over 2^38. Those two sums are checked at run time, as are the block lengths and times in your patterns.

@@ -221,6 +221,14 @@ pub fn generate<T: Key + Copy + Owned>(
   spec rules = Rules { symbols, avoid, tail_size: size }
   claim if succeeds { result.size == size and rules.allow([], result) }
   claim (fails SetupError(_)) == not are_usable(symbols)
+  claim if fails SetupError(reason) {
+    match reason {
+      :no_symbols => every entry in symbols { entry.weight == 0 }
+      :duplicate_symbol(index) => is_duplicate(symbols, index)
+      :invalid_start(_) => false
+    }
+  }
+
   claim if fails Impossible(failure) {
     failure.longest.size < size and rules.allow([], failure.longest) and every other: List<T> {
       other.size <= failure.longest.size or not rules.allow([], other)

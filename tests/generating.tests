@@ -1,5 +1,7 @@
 import random
-import unstutter { Impossible, Pattern, between, evenly, first_violation, generate, up_to }
+import unstutter {
+  Impossible, Pattern, SetupError, between, evenly, first_violation, generate, up_to,
+}
 import ./model { Note, Rule, Small }
 
 // Returns the sequence that was asked for, or else the longest that there is.
@@ -44,4 +46,11 @@ test "it keeps going where there's known to be no limit" {
   (symbols, pattern) = cases[each(0..3)]
   notes = best_effort(Note.all[..symbols], [pattern], 60, seed: 1)
   expect notes.size == 60 and first_violation(notes, [pattern]) is none
+}
+
+test "it says what's wrong with the symbols, even if none is asked for" {
+  var rng = random.new(1)
+  size = each(0, 4)
+  expect generate<Int>([], [], size, edit rng) fails SetupError.no_symbols
+  expect generate(evenly([7, 8, 7]), [], size, edit rng) fails SetupError.duplicate_symbol(2)
 }
