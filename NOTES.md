@@ -4,6 +4,7 @@
 - **Is `a b c b a` a "mirrored run"?** The spec doesn't say whether a mirror may have a symbol in its middle. Here it may, so both `a b b a` and `a b c b a` are mirrors, with a block of 2.
 - **What are the "other chosen patterns"?** Here they are a block played three or more times, and an exact phrase.
 - **Do weights promise shares of the output?** Here they only set the odds of each try. Patterns can rule a share out: if `a a` is forbidden, `a` can't fill more than every other place.
+- **Should a long search give up?** The spec sets no limit on time, so here `next` and `generate` search until they have an answer. That can take minutes or far longer even where an answer is easy to see, as in picking 25 rising symbols out of 40 (README.md, "What can be slow"). They could take a limit on steps, and fail in a new way when it's reached, which would weaken rules 3 and 7. Or the search could remember dead ends by their last few symbols, which only helps with short patterns, takes more memory, and changes what a seed plays.
 
 ## Rules that must always hold
 1. My sequence never contains a pattern that I forbade, up to the block length that I chose.

@@ -79,7 +79,11 @@ These were measured with even weights and one seed:
 | 4 | `:rearrangement(up_to(32))` | 32 | stuck after 35,768 |
 | 4 | `:rearrangement(up_to(32))` | 64 | 1.3 s |
 
-No tail helps if there are too few symbols: two can avoid repeats for only 3 places, and three can avoid rearrangements for only 7. A Grower forgets what no pattern can reach, in `after` too, so its memory doesn't grow with the sequence unless your block lengths are as long as it is.
+No tail helps if there are too few symbols: two can avoid repeats for only 3 places, and three can avoid rearrangements for only 7. A Grower forgets what no pattern can reach, in `after` too, so its memory depends on your longest pattern and its tail, and not on how long the sequence gets.
+
+## What can be slow
+- **Patterns that let a sequence run a long way into a dead end.** The search tries every variation of that run before it backs out, and for `generate` the whole sequence is the tail. With 40 symbols and phrases that only let them rise, `generate` took 20 s to find 20 of them, and hadn't found 25 after a minute. With 2 symbols and `:rearrangement(between(8, 32))`, it took 14 s to show that 62 is the longest. To limit the work, call `step` on a Grower whose tail is the size that you want, until `tail()` is that long.
+- **Long blocks in a sequence that loops.** `find_violations` reports every overlapping instance, and compares each in full. A loop of 12 symbols that runs for 10,000 has 2 million rearrangements, which took 23 s to list. With `up_to(32)` it took under 0.1 s.
 
 ## What's proved
 These are proved of the calls above, for all symbols, patterns, weights, starts and random numbers:
@@ -101,5 +105,5 @@ The prover checks generic code one type at a time. All of this is proved with In
 These are only tested:
 - The odds. Each step is compared with a plain grower that draws from a bag (tests/model.tests), including after symbols are ruled out and the tail is regrown.
 - That a seed repeats its sequence, and that `next` and `generate` take one number for each step.
-- That forgetting symbols really frees their memory (tests/memory.tests).
+- That forgetting symbols really frees their memory, and that the limit on what's kept doesn't overestimate a pattern's span.
 - The examples in the table of patterns, and the helpers `evenly`, `up_to` and `between`.
