@@ -10,6 +10,7 @@ import ./src/draft { Draft }
 import ./src/endings { block_too_long }
 import ./src/lottery { Lottery, too_many_symbols }
 import ./src/patterns { Code, is_clean }
+import ./src/rounds { Rounds, find_excess }
 import ./src/search { Search }
 import ./src/spelling { decoded, is_alphabet, spells, spells_patterns }
 import ./src/violations
@@ -41,10 +42,19 @@ pub fn evenly<T: Copy + Owned>(symbols: [T]) -> List<Weighted<T>> {
   symbols.map(symbol => Weighted { symbol, weight: 1 })
 }
 
+// A symbol and how often each round holds it, as in `Counted { symbol: "jab", count: 3 }`. One with
+// a count of 0 is never played.
+pub type Counted<T: Owned> = rounds.Counted<T>
+
+// A round begins with each symbol's count as its weight.
+fn as_weights<T: Copy + Owned>(counts: [Counted<T>]) -> List<Weighted<T>> {
+  counts.map(entry => Weighted { symbol: entry.symbol, weight: entry.count })
+}
+
 pub type SetupError =
-  // No symbol has a weight above 0.
+  // No symbol has a weight or a count above 0.
   | no_symbols
-  // The symbol at this index was listed earlier too, so it isn't clear which weight was meant.
+  // The symbol at this index was listed earlier too, so it isn't clear which entry was meant.
   | duplicate_symbol(Size)
   // The sequence to continue already has a pattern, so no continuation of it could be valid.
   | invalid_start(Violation)
@@ -99,16 +109,7 @@ pub fn Grower.new(
   claim terminates
   claim never panics except [too_many_symbols, block_too_long]
 
-  if symbols.all(entry => entry.weight == 0) { fail :no_symbols }
-
-  // These are encoded first, so that a symbol's code is its index.
-  var codebook = Codebook<T>.new()
-  for index, entry in symbols {
-    invariant codebook.alphabet() == symbols[..index].map(earlier => earlier.symbol)
-
-    if codebook.encode(entry.symbol) != index { fail :duplicate_symbol(index) }
-  }
-
+  var codebook = codebook_for(symbols)
   lottery = Lottery.new(symbols.map(entry => entry.weight))
   start = codebook.encode_all(after)
   coded = codebook.encode_patterns(avoid)
@@ -120,6 +121,31 @@ pub fn Grower.new(
     rules: proof_only(Rules { symbols, avoid, tail_size }),
     codebook: proof_only(codebook),
   }
+}
+
+// Starts a codebook in which each symbol's code is its index.
+fn codebook_for<T: Key + Copy + Owned>(symbols: [Weighted<T>]) -> Codebook<T> fails SetupError {
+  claim fails == not are_usable(symbols)
+  claim if fails SetupError(reason) { is_wrong_with(reason, symbols) }
+  claim if succeeds { result.alphabet() == symbols.map(entry => entry.symbol) }
+
+  if symbols.all(entry => entry.weight == 0) { fail :no_symbols }
+
+  var codebook = Codebook<T>.new()
+  for index, entry in symbols {
+    invariant codebook.alphabet() == symbols[..index].map(earlier => earlier.symbol)
+
+    if codebook.encode(entry.symbol) != index { fail :duplicate_symbol(index) }
+  }
+
+  codebook
+}
+
+// The same rounds, with each symbol's index as its code.
+fn numbered<T: Key + Owned>(counts: [Counted<T>], start: Size) -> Rounds<Code> {
+  coded =
+    List.filled_by(counts.size, code => Counted<Code> { symbol: code, count: counts[code].count })
+  Rounds { counts: coded, start }
 }
 
 fn released_draft(codes: [Code], avoid: [Pattern<Code>]) -> Draft fails SetupError {
@@ -221,14 +247,7 @@ pub fn generate<T: Key + Copy + Owned>(
   spec rules = Rules { symbols, avoid, tail_size: size }
   claim if succeeds { result.size == size and rules.allow([], result) }
   claim (fails SetupError(_)) == not are_usable(symbols)
-  claim if fails SetupError(reason) {
-    match reason {
-      :no_symbols => every entry in symbols { entry.weight == 0 }
-      :duplicate_symbol(index) => is_duplicate(symbols, index)
-      :invalid_start(_) => false
-    }
-  }
-
+  claim if fails SetupError(reason) { is_wrong_with(reason, symbols) }
   claim if fails Impossible(failure) {
     failure.longest.size < size and rules.allow([], failure.longest) and every other: List<T> {
       other.size <= failure.longest.size or not rules.allow([], other)
@@ -281,6 +300,22 @@ pub fn first_violation<T: Key + Copy + Owned>(sequence: [T], avoid: [Pattern<T>]
   violations.find_first(codes, coded)
 }
 
+// Returns the first index at which a symbol occurs more often than its round allows, or none.
+// Rounds begin at index 0, and a symbol that isn't listed has a count of 0.
+pub fn first_excess<T: Key + Copy + Owned>(sequence: [T], counts: [Counted<T>]) -> Size?
+    fails SetupError {
+  spec dealing = Rounds { counts }
+  claim fails == not are_usable(as_weights(counts))
+  claim if fails SetupError(reason) { is_wrong_with(reason, as_weights(counts)) }
+  claim if succeeds { (result is none) == dealing.allow(sequence) }
+  claim if succeeds and result is some(at) { dealing.is_first_excess(sequence, at) }
+  claim terminates
+  claim never panics except [too_many_symbols]
+
+  var codebook = codebook_for(as_weights(counts))
+  find_excess(codebook.encode_all(sequence), numbered(counts, 0))
+}
+
 fn encode<T: Key + Copy + Owned>(
   sequence: [T],
   avoid: [Pattern<T>],
@@ -297,7 +332,8 @@ fn encode<T: Key + Copy + Owned>(
   (codes, coded)
 }
 
-// The claims above are written in terms of these definitions, and those in src/patterns.stet.
+// The claims above are written in terms of these definitions, and those in src/patterns.stet and
+// src/rounds.stet.
 
 // What a Grower was asked for.
 pub data Rules<T: Key + Owned> {
@@ -318,6 +354,14 @@ pub spec fn Rules.allow(self, start: [T], ending: [T]) -> Bool {
 pub spec fn are_usable<T: Key + Owned>(symbols: [Weighted<T>]) -> Bool {
   (any entry in symbols { entry.weight > 0 })
     and every index in 0..symbols.size { not is_duplicate(symbols, index) }
+}
+
+pub spec fn is_wrong_with<T: Key + Owned>(reason: SetupError, symbols: [Weighted<T>]) -> Bool {
+  match reason {
+    :no_symbols => every entry in symbols { entry.weight == 0 }
+    :duplicate_symbol(index) => is_duplicate(symbols, index)
+    :invalid_start(_) => false
+  }
 }
 
 pub spec fn is_duplicate<T: Key + Owned>(symbols: [Weighted<T>], index: Int) -> Bool {

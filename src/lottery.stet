@@ -114,6 +114,6 @@ fn Lottery.tickets_left(self, ruled_out: CodeSet) -> Int {
   tickets + (@total() - @bounds[gap_start])
 }
 
-fn Lottery.total(self) -> Int { @bounds[@bounds.size - 1] }
+pub fn Lottery.total(self) -> Int { @bounds[@bounds.size - 1] }
 
 fn Lottery.weight(self, code: Code) -> Int { @bounds[code + 1] - @bounds[code] }

@@ -1,6 +1,6 @@
 // A slow, plain version of the package, written from the spec's words. It calls none of the
 // package's code.
-import unstutter { Blocks, Pattern, Violation, Weighted }
+import unstutter { Blocks, Counted, Pattern, Violation, Weighted }
 
 // With so few symbols and such short blocks, generated sequences are full of patterns.
 pub type Note = a | b | c | d
@@ -29,6 +29,22 @@ pub fn playable(entries: [(Note, Small)]) -> List<Weighted<Note>> {
   }
 
   if symbols.is_empty() { [Weighted { symbol: :a, weight: 1 }] } else { symbols }
+}
+
+pub fn as_counts(symbols: [Weighted<Note>]) -> List<Counted<Note>> {
+  symbols.map(entry => Counted { symbol: entry.symbol, count: entry.weight })
+}
+
+// What the round under way has left after these notes, or none if a round didn't have one of them.
+pub fn bag_after(notes: [Note], counts: [Counted<Note>]) -> List<Note>? {
+  round = counts.flat_map(entry => List.filled(entry.count, entry.symbol))
+  var bag = copy round
+  for note in notes {
+    _ = bag.remove(try bag.find(note))
+    if bag.is_empty() { bag = round }
+  }
+
+  bag
 }
 
 fn is_played(stretch: [Note], times: Int, blocks: Blocks) -> Bool {

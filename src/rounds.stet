@@ -1,0 +1,71 @@
+// What it means for a sequence to be dealt in rounds, and where one goes over its counts.
+import ./lottery { Lottery }
+import ./patterns { Code }
+
+pub data Counted<T: Owned> { symbol: T, count: u32 }
+
+// Rounds follow one another from the index `start`. What comes before that belongs to none.
+pub data Rounds<T: Key + Owned> { counts: List<Counted<T>>, start: Size = 0 }
+
+// Returns the first index at which a code occurs more often than its round allows.
+pub fn find_excess(codes: [Code], rounds: Rounds<Code>) -> Size? {
+  proved require is_numbered(rounds) and rounds.size() > 0 and rounds.start <= codes.size
+  claim (result is none) == rounds.allow(codes)
+  claim if result is some(at) { rounds.is_first_excess(codes, at) }
+
+  size = full_round(rounds).total()
+  var seen = Map<Code, Int>()
+  for at in rounds.start..codes.size {
+    if (at - rounds.start) % size == 0 { seen.clear() }
+    code = codes[at]
+    seen.increment(code)
+    if code >= rounds.counts.size or seen[code] > rounds.counts[code].count { return at }
+  }
+
+  none
+}
+
+// A lottery with a ticket for each place in a round.
+pub fn full_round(rounds: Rounds<Code>) -> Lottery {
+  Lottery.new(rounds.counts.map(entry => entry.count))
+}
+
+// These definitions are what the claims about rounds are written in. They never run, and they apply
+// to the caller's symbols as well as to codes.
+
+// How long a round is.
+pub spec fn Rounds.size(self) -> Int { @counts.sum(entry => Int(entry.count)) }
+
+// How often a round holds the symbol, which is 0 if it isn't listed.
+pub spec fn Rounds.quota(self, symbol: T) -> Int {
+  if @counts.find_where(entry => entry.symbol == symbol) is some(at) {
+    @counts[at].count
+  } else {
+    0
+  }
+}
+
+// Where the round that includes an index begins.
+pub spec fn Rounds.start_of(self, at: Int) -> Int {
+  if at < @start or @size() <= 0 { at } else { at - (at - @start) % @size() }
+}
+
+// Whether the symbol at this index is one more than its round may hold.
+pub spec fn Rounds.is_excess(self, sequence: [T], at: Int) -> Bool {
+  @start <= at < sequence.size
+    and sequence[@start_of(at)..at + 1].count_of(sequence[at]) > @quota(sequence[at])
+}
+
+pub spec fn Rounds.is_first_excess(self, sequence: [T], at: Int) -> Bool {
+  @is_excess(sequence, at) and every earlier in 0..at { not @is_excess(sequence, earlier) }
+}
+
+// Whether no round of the sequence holds a symbol more often than its count.
+pub spec fn Rounds.allow(self, sequence: [T]) -> Bool {
+  every at in 0..sequence.size { not @is_excess(sequence, at) }
+}
+
+// Whether each code's count is at its own index.
+pub spec fn is_numbered(rounds: Rounds<Code>) -> Bool {
+  every code, entry in rounds.counts { entry.symbol == code }
+}
