@@ -61,6 +61,34 @@ pub fn too_many_symbols(count: Size) -> never {
   panic("the weights of {count} symbols add up to more than an Int holds")
 }
 
+pub fn Lottery.remove_ticket(edit self, code: Code) {
+  proved require @offers(code)
+  claim @size() == (old self).size() and @total() == (old self).total() - 1
+  claim every other in 0..@size() {
+    @weight(other) == (old self).weight(other) - Int(other == code)
+  }
+
+  for edit bound in @bounds[code + 1..] { bound -= 1 }
+}
+
+pub fn Lottery.add_ticket(edit self, code: Code) {
+  proved require code < @size() and @total() < Int.max_value()
+  claim @size() == (old self).size() and @total() == (old self).total() + 1
+  claim every other in 0..@size() {
+    @weight(other) == (old self).weight(other) + Int(other == code)
+  }
+
+  for edit bound in @bounds[code + 1..] { bound += 1 }
+}
+
+// Removes every ticket.
+pub fn Lottery.clear(edit self) {
+  claim @size() == (old self).size() and @total() == 0
+  claim every code in 0..@size() { @weight(code) == 0 }
+
+  for edit bound in @bounds { bound = 0 }
+}
+
 // Picks among the codes that are left, or returns none if there aren't any. As `number` counts up,
 // each is picked as often as its weight says.
 pub fn Lottery.draw(self, number: u64, ruled_out: CodeSet) -> Code? {
@@ -116,4 +144,4 @@ fn Lottery.tickets_left(self, ruled_out: CodeSet) -> Int {
 
 pub fn Lottery.total(self) -> Int { @bounds[@bounds.size - 1] }
 
-fn Lottery.weight(self, code: Code) -> Int { @bounds[code + 1] - @bounds[code] }
+pub fn Lottery.weight(self, code: Code) -> Int { @bounds[code + 1] - @bounds[code] }

@@ -50,6 +50,11 @@ pub spec fn Rounds.start_of(self, at: Int) -> Int {
   if at < @start or @size() <= 0 { at } else { at - (at - @start) % @size() }
 }
 
+// How often the symbol has still to come in the round that's under way after this sequence.
+pub spec fn Rounds.left_after(self, sequence: [T], symbol: T) -> Int {
+  @quota(symbol) - sequence[@start_of(sequence.size)..].count_of(symbol)
+}
+
 // Whether the symbol at this index is one more than its round may hold.
 pub spec fn Rounds.is_excess(self, sequence: [T], at: Int) -> Bool {
   @start <= at < sequence.size

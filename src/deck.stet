@@ -1,0 +1,48 @@
+// Keeps track of what the round under way has left of each code, as codes are dealt and taken back.
+import ./lottery { Lottery }
+import ./patterns { Code }
+import ./rounds { Rounds, full_round, is_numbered }
+
+// A finished round always holds exactly its counts, so nothing has to be remembered about it.
+pub type Deck {
+  full: Lottery,
+  // A ticket for each code that's still to come. A new round begins as soon as one is finished.
+  pub readonly left: Lottery,
+  // These are only for claims. `dealt` is the whole sequence, including any part before the rounds.
+  pub readonly rounds: ProofOnly<Rounds<Code>>,
+  pub readonly dealt: ProofOnly<List<Code>>,
+}
+  claim is_numbered(@rounds) and @rounds.start <= @dealt.size and @rounds.allow(@dealt)
+  claim @full.size() == @rounds.counts.size and @left.size() == @full.size()
+  claim @full.total() == @rounds.size() and @full.total() > 0
+  claim @left.total() == @rounds.start_of(@dealt.size) + @rounds.size() - @dealt.size
+  claim every code in 0..@full.size() { @full.weight(code) == @rounds.quota(code) }
+  claim every code in 0..@full.size() { @left.weight(code) == @rounds.left_after(@dealt, code) }
+
+pub fn Deck.new(rounds: Rounds<Code>, dealt: [Code] = []) -> Deck {
+  proved require is_numbered(rounds) and rounds.size() > 0 and rounds.start == dealt.size
+  claim result.rounds == rounds and result.dealt == dealt
+
+  full = full_round(rounds)
+  Deck { full, left: full, rounds: proof_only(rounds), dealt: proof_only(dealt) }
+}
+
+pub fn Deck.deal(edit self, code: Code) {
+  proved require @left.offers(code)
+  claim @dealt == old @dealt + [code] and @rounds == old @rounds
+
+  @left.remove_ticket(code)
+  if @left.total() == 0 { @left = @full }
+  @dealt = proof_only(@dealt + [code])
+}
+
+// Gives the last code that was dealt back to its own round.
+pub fn Deck.take_back(edit self, code: Code) {
+  proved require @dealt.size > @rounds.start and @dealt[@dealt.size - 1] == code
+  claim old @dealt == @dealt + [code] and @rounds == old @rounds
+
+  // If this round hasn't begun, the code was the last of the round before.
+  if @left.total() == @full.total() { @left.clear() }
+  @left.add_ticket(code)
+  @dealt = proof_only(@dealt[..@dealt.size - 1])
+}
