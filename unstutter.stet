@@ -6,11 +6,12 @@ part proofs/grower
 
 import random { Rng }
 import ./src/codebook { Codebook }
+import ./src/deck { Deck }
 import ./src/draft { Draft }
 import ./src/endings { block_too_long }
 import ./src/lottery { Lottery, too_many_symbols }
 import ./src/patterns { Code, is_clean }
-import ./src/rounds { Rounds, find_excess }
+import ./src/rounds { find_excess, full_round, keeps_counts }
 import ./src/search { Search }
 import ./src/spelling { decoded, is_alphabet, spells, spells_patterns }
 import ./src/violations
@@ -123,6 +124,49 @@ pub fn Grower.new(
   }
 }
 
+// Like `new`, but deals in rounds, each of which holds every symbol exactly its count. The first
+// round begins where `after` ends.
+pub fn Grower.in_rounds(
+  counts: [Counted<T>],
+  avoid: [Pattern<T>],
+  tail_size: Size,
+  after: [T] = [],
+) -> Grower<T> fails SetupError {
+  spec symbols = as_weights(counts)
+  spec dealing = Rounds { counts, start: after.size }
+  claim fails == not (are_usable(symbols) and is_clean(after, avoid))
+  claim if fails SetupError(reason) {
+    if reason is :invalid_start(found) {
+      found.is_real(after, avoid)
+    } else {
+      is_wrong_with(reason, symbols)
+    }
+  }
+
+  claim if succeeds {
+    result.rules == Rules { symbols, avoid, tail_size, rounds: dealing }
+      and result.released() == after
+      and result.revisable().size == 0
+  }
+
+  claim terminates
+  claim never panics except [too_many_symbols, block_too_long]
+
+  weights = as_weights(counts)
+  var codebook = codebook_for(weights)
+  start = codebook.encode_all(after)
+  coded = codebook.encode_patterns(avoid)
+  proof spelling.same_violations(codebook.alphabet(), start, after, coded, avoid)
+  draft = released_draft(start, coded)
+  coded_rounds = numbered(counts, after.size)
+  Grower {
+    symbols: counts.map(entry => entry.symbol),
+    search: Search.new(full_round(coded_rounds), draft, tail_size, Deck.new(coded_rounds, start)),
+    rules: proof_only(Rules { symbols: weights, avoid, tail_size, rounds: dealing }),
+    codebook: proof_only(codebook),
+  }
+}
+
 // Starts a codebook in which each symbol's code is its index.
 fn codebook_for<T: Key + Copy + Owned>(symbols: [Weighted<T>]) -> Codebook<T> fails SetupError {
   claim fails == not are_usable(symbols)
@@ -191,7 +235,7 @@ pub fn Grower.next(edit self, edit rng: Rng) -> T fails Stuck {
 
 // Tries one symbol or erases one, and returns a symbol if that released one. Use it in place of
 // `next` to bring your own random numbers, or to stop a long search and carry on later. The numbers
-// should be spread evenly over a range that's much larger than the sum of the weights.
+// should be spread evenly over a range that's much larger than the sum of the weights or counts.
 pub fn Grower.step(edit self, number: u64) -> T? fails Stuck {
   // What's released is exactly what's returned, and it's returned when the tail is full.
   claim if succeeds and result is some(symbol) {
@@ -249,16 +293,52 @@ pub fn generate<T: Key + Copy + Owned>(
   claim (fails SetupError(_)) == not are_usable(symbols)
   claim if fails SetupError(reason) { is_wrong_with(reason, symbols) }
   claim if fails Impossible(failure) {
-    failure.longest.size < size and rules.allow([], failure.longest) and every other: List<T> {
-      other.size <= failure.longest.size or not rules.allow([], other)
-    }
+    failure.longest.size < size and rules.is_longest(failure.longest)
   }
 
   claim terminates
   claim never panics except [too_many_symbols, block_too_long]
 
-  var grower = Grower<T>.new(symbols, avoid, tail_size: size)
-  while grower.search.tail.size < size {
+  fill_tail(Grower<T>.new(symbols, avoid, tail_size: size), edit rng)
+}
+
+// Like `generate`, but deals in rounds. `size` counts symbols, and may end partway through a round.
+pub fn generate_in_rounds<T: Key + Copy + Owned>(
+  counts: [Counted<T>],
+  avoid: [Pattern<T>],
+  size: Size,
+  edit rng: Rng,
+) -> List<T> fails SetupError | Impossible<T> {
+  spec rules = Rules {
+    symbols: as_weights(counts),
+    avoid,
+    tail_size: size,
+    rounds: Rounds { counts },
+  }
+
+  claim if succeeds { result.size == size and rules.allow([], result) }
+  claim (fails SetupError(_)) == not are_usable(rules.symbols)
+  claim if fails SetupError(reason) { is_wrong_with(reason, rules.symbols) }
+  claim if fails Impossible(failure) {
+    failure.longest.size < size and rules.is_longest(failure.longest)
+  }
+
+  claim terminates
+  claim never panics except [too_many_symbols, block_too_long]
+
+  fill_tail(Grower<T>.in_rounds(counts, avoid, tail_size: size), edit rng)
+}
+
+fn fill_tail<T: Key + Copy + Owned>(take grower: Grower<T>, edit rng: Rng) -> List<T>
+    fails Impossible<T> {
+  proved require grower.released().size == 0
+  spec rules = (old grower).rules
+  claim if succeeds { result.size == rules.tail_size and rules.allow([], result) }
+  claim if fails Impossible(failure) {
+    failure.longest.size < rules.tail_size and rules.is_longest(failure.longest)
+  }
+
+  while grower.search.tail.size < grower.search.tail_size {
     invariant grower.rules == rules and grower.released().size == 0
     decreases (grower.search.room(), grower.search.steps_left())
 
@@ -335,11 +415,15 @@ fn encode<T: Key + Copy + Owned>(
 // The claims above are written in terms of these definitions, and those in src/patterns.stet and
 // src/rounds.stet.
 
+pub type Rounds<T: Key + Owned> = rounds.Rounds<T>
+
 // What a Grower was asked for.
 pub data Rules<T: Key + Owned> {
   symbols: List<Weighted<T>>,
   avoid: List<Pattern<T>>,
   tail_size: Size,
+  // With counts, these are the rounds, and `symbols` has each count as its weight.
+  rounds: Rounds<T>? = none,
 }
 
 pub spec fn Rules.plays(self, symbol: T) -> Bool {
@@ -348,7 +432,15 @@ pub spec fn Rules.plays(self, symbol: T) -> Bool {
 
 // Whether `ending` could be grown after `start`.
 pub spec fn Rules.allow(self, start: [T], ending: [T]) -> Bool {
-  is_clean(start + ending, @avoid) and every symbol in ending { @plays(symbol) }
+  is_clean(start + ending, @avoid)
+    and keeps_counts(start + ending, @rounds)
+    and every symbol in ending { @plays(symbol) }
+}
+
+// Whether the sequence could be grown from nothing, and no longer one could.
+pub spec fn Rules.is_longest(self, sequence: [T]) -> Bool {
+  @allow([], sequence)
+    and every other: List<T> { other.size <= sequence.size or not @allow([], other) }
 }
 
 pub spec fn are_usable<T: Key + Owned>(symbols: [Weighted<T>]) -> Bool {

@@ -2,14 +2,24 @@
 // has to be. Nothing here runs.
 import ./lottery { CodeSet, Lottery }
 import ./patterns { Code, Pattern, is_clean }
+import ./rounds { Rounds, keeps_counts }
 
-// A search is after a clean sequence of this size, grown from the codes that the lottery offers.
-pub spec data Goal { size: Int, lottery: Lottery, patterns: List<Pattern<Code>> }
+// A search is after a valid sequence of this size, grown from the codes that the lottery offers.
+pub spec data Goal {
+  size: Int,
+  lottery: Lottery,
+  patterns: List<Pattern<Code>>,
+  rounds: Rounds<Code>?,
+}
+
+pub spec fn Goal.allows(self, codes: [Code]) -> Bool {
+  is_clean(codes, @patterns) and keeps_counts(codes, @rounds)
+}
 
 pub spec fn can_reach(codes: [Code], goal: Goal) -> Bool {
   decreases max(0, goal.size - codes.size)
 
-  if not is_clean(codes, goal.patterns) { return false }
+  if not goal.allows(codes) { return false }
   if codes.size >= goal.size { return true }
   any code: Code {
     goal.lottery.offers(code) and can_reach(codes + [code], goal)
@@ -47,15 +57,13 @@ pub proof fn survive_release(ruled_out: [CodeSet], released: [Code], open: [Code
   claim are_dead_ends(ruled_out[1..], released + [open[0]], open[1..], goal)
 }
 
-// An ending that's clean as a whole can be reached one code at a time.
+// An ending that's valid as a whole can be reached one code at a time.
 pub proof fn clean_ending_reaches(codes: [Code], ending: [Code], goal: Goal) {
   decreases ending.size
 
   spec is_offered = every code in ending { goal.lottery.offers(code) }
   spec is_long_enough = codes.size + ending.size >= goal.size
-  claim if is_offered and is_long_enough and is_clean(codes + ending, goal.patterns) {
-    can_reach(codes, goal)
-  }
+  claim if is_offered and is_long_enough and goal.allows(codes + ending) { can_reach(codes, goal) }
 
   if ending.size > 0 { clean_ending_reaches(codes + [ending[0]], ending[1..], goal) }
 }

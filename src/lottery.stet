@@ -92,7 +92,7 @@ pub fn Lottery.clear(edit self) {
 // Picks among the codes that are left, or returns none if there aren't any. As `number` counts up,
 // each is picked as often as its weight says.
 pub fn Lottery.draw(self, number: u64, ruled_out: CodeSet) -> Code? {
-  proved require every code in ruled_out.codes { @offers(code) }
+  proved require every code in ruled_out.codes { code < @size() }
   claim if result is some(code) { @offers(code) and not ruled_out.codes.has(code) }
   claim if result is none {
     every code: Code { not @offers(code) or ruled_out.codes.has(code) }
@@ -119,7 +119,7 @@ pub fn Lottery.draw(self, number: u64, ruled_out: CodeSet) -> Code? {
 }
 
 fn Lottery.tickets_left(self, ruled_out: CodeSet) -> Int {
-  proved require every code in ruled_out.codes { @offers(code) }
+  proved require every code in ruled_out.codes { code < @size() }
   claim result == @total() - ruled_out.codes.sum(code => @weight(code))
   claim result >= 0
   claim if result == 0 {

@@ -70,6 +70,11 @@ pub spec fn Rounds.allow(self, sequence: [T]) -> Bool {
   every at in 0..sequence.size { not @is_excess(sequence, at) }
 }
 
+// A sequence that's grown by weight has no rounds, and so no counts to go over.
+pub spec fn keeps_counts<T: Key + Owned>(sequence: [T], rounds: Rounds<T>?) -> Bool {
+  if rounds is some(dealing) { dealing.allow(sequence) } else { true }
+}
+
 // Whether each code's count is at its own index.
 pub spec fn is_numbered(rounds: Rounds<Code>) -> Bool {
   every code, entry in rounds.counts { entry.symbol == code }

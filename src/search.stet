@@ -4,10 +4,12 @@
 // longest path so far, and is only replaced by a longer one. So the caller never sees the sequence
 // shrink, and there's nothing to undo when the search is stuck or left unfinished.
 import ./dead_ends { Goal, are_dead_ends, can_reach }
+import ./deck { Deck }
 import ./draft { Draft }
 import ./lottery { CodeSet, Lottery }
 import ./patterns { Code, is_clean }
 import ./progress { Space }
+import ./rounds { Rounds, keeps_counts }
 
 // No way of rewriting the tail makes the sequence longer.
 pub data Stuck {}
@@ -23,12 +25,15 @@ pub type Search {
   pub readonly tail_size: Size,
   pub readonly tail: Deque<Code>,
   pub readonly draft: Draft,
+  // With counts, this follows the draft, and codes are drawn from it in place of the lottery.
+  deck: Deck?,
   // How many codes at the start of the tail the draft still shares.
   shared: Size,
   // The codes that lead nowhere, for each open place in the draft and for the next place.
   ruled_out: Deque<CodeSet>,
 }
-  claim is_clean(@sequence(), @draft.patterns)
+  claim is_clean(@sequence(), @draft.patterns) and keeps_counts(@sequence(), @rounds())
+  claim if @deck is some(deck) { follows(deck, @draft, @lottery) }
   claim @shared <= @draft.open().size <= @tail.size <= @tail_size
   claim @tail.items()[..@shared] == @draft.open()[..@shared]
   claim @ruled_out.size == @draft.open().size + 1
@@ -42,18 +47,25 @@ pub type Search {
   // What it keeps of the past depends on its settings, and not on how long the sequence is.
   claim @draft.remembered() <= 2 * @draft.reach + @tail_size
 
-pub fn Search.new(take lottery: Lottery, take draft: Draft, tail_size: Size) -> Search {
+pub fn Search.new(
+  take lottery: Lottery,
+  take draft: Draft,
+  tail_size: Size,
+  take deck: Deck? = none,
+) -> Search {
   require draft.open().is_empty()
+  proved require if deck is some(given) { follows(given, draft, lottery) }
   proved require draft.remembered() <= draft.reach
   claim result.released() == (old draft).released() and result.tail.size == 0
   claim identical(result.lottery, old lottery) and result.draft.patterns == (old draft).patterns
-  claim result.tail_size == tail_size
+  claim result.tail_size == tail_size and result.rounds() == rounds_of(old deck)
 
   Search {
     lottery,
     tail_size,
     tail: Deque(),
     draft,
+    deck,
     shared: 0,
     ruled_out: Deque.of([CodeSet.new()]),
   }
@@ -90,7 +102,7 @@ pub fn Search.step(edit self, number: u64) -> Code? fails Stuck {
 
   spec before = @ruled_out.items()
   place = @draft.open().size
-  code = @lottery.draw(number, @ruled_out[place]) else {
+  code = @draw(number) else {
     @back_up()
     return none
   }
@@ -102,6 +114,7 @@ pub fn Search.step(edit self, number: u64) -> Code? fails Stuck {
     return none
   }
 
+  if edit @deck is some(deck) { deck.deal(code) }
   @ruled_out.push_back(CodeSet.new())
   if place < @tail.size {
     // Regrowing an erased place doesn't make the sequence longer, but it's still progress.
@@ -121,19 +134,30 @@ pub fn Search.step(edit self, number: u64) -> Code? fails Stuck {
   @tail.pop_front()
 }
 
-// Nothing can follow the draft, so this erases its last code and rules that out.
-fn Search.back_up(edit self) fails Stuck {
-  proved require every code: Code {
-    not @lottery.offers(code) or @ruled_out[@draft.open().size].codes.has(code)
+// Picks a code to try next, or returns none if the draft leads nowhere.
+fn Search.draw(self, number: u64) -> Code? {
+  claim if result is some(code) {
+    @lottery.offers(code)
+      and not @ruled_out[@draft.open().size].codes.has(code)
+      and if @deck is some(deck) { deck.left.offers(code) }
+  } else {
+    not can_reach(@released() + @draft.open(), @goal())
   }
 
+  ruled_out = @ruled_out[@draft.open().size]
+  deck = @deck else return @lottery.draw(number, ruled_out)
+  deck.left.draw(number, ruled_out)
+}
+
+// The draft leads nowhere, so this erases its last code and rules that out.
+fn Search.back_up(edit self) fails Stuck {
+  proved require not can_reach(@released() + @draft.open(), @goal())
   claim if fails {
     every codes: List<Code> { not @is_continuation(codes) }
   }
 
   claim fails or @steps_left() < (old self).steps_left()
 
-  prove not can_reach(@released() + @draft.open(), @goal())
   prove every codes: List<Code> {
     can_reach(@released(), @goal()) or not @is_continuation(codes)
   } by {
@@ -141,6 +165,7 @@ fn Search.back_up(edit self) fails Stuck {
   }
 
   erased = @draft.pop() else fail Stuck {}
+  if edit @deck is some(deck) { deck.take_back(erased) }
   place = @draft.open().size
   @ruled_out.pop_back()
   @ruled_out[place].add(erased)
@@ -166,12 +191,27 @@ fn rewrite(edit tail: Deque<Code>, shared: Size, codes: [Code]) {
 pub spec fn Search.is_continuation(self, codes: [Code]) -> Bool {
   codes.size > @tail.size
     and is_clean(@released() + codes, @draft.patterns)
+    and keeps_counts(@released() + codes, @rounds())
     and every code in codes { @lottery.offers(code) }
 }
 
 pub spec fn Search.released(self) -> [Code] { @draft.released() }
 
 pub spec fn Search.sequence(self) -> [Code] { @released() + @tail.items() }
+
+pub spec fn Search.rounds(self) -> Rounds<Code>? { rounds_of(@deck) }
+
+pub spec fn rounds_of(deck: Deck?) -> Rounds<Code>? {
+  if deck is some(given) { given.rounds } else { none }
+}
+
+// Whether the deck has dealt the draft, and holds the codes that the lottery offers.
+pub spec fn follows(deck: Deck, draft: Draft, lottery: Lottery) -> Bool {
+  deck.dealt == draft.released() + draft.open()
+    and deck.rounds.start <= draft.released().size
+    and lottery.size() == deck.rounds.counts.size
+    and every code in 0..lottery.size() { lottery.offers(code) == (deck.rounds.quota(code) > 0) }
+}
 
 // How much the sequence can grow before it has to release a code.
 pub spec fn Search.room(self) -> Int { @tail_size - @tail.size }
@@ -182,11 +222,17 @@ pub spec fn Search.steps_left(self) -> Int { @space().steps_left(@ruled_out.item
 spec fn Search.space(self) -> Space { Space { choices: @lottery.size(), last: @tail.size } }
 
 spec fn Search.goal(self) -> Goal {
-  Goal { size: @released().size + @tail.size + 1, lottery: @lottery, patterns: @draft.patterns }
+  Goal {
+    size: @released().size + @tail.size + 1,
+    lottery: @lottery,
+    patterns: @draft.patterns,
+    rounds: @rounds(),
+  }
 }
 
 pub spec fn Search.has_settings_of(self, other: Search) -> Bool {
   identical(@lottery, other.lottery)
     and @draft.patterns == other.draft.patterns
+    and @rounds() == other.rounds()
     and @tail_size == other.tail_size
 }

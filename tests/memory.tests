@@ -1,6 +1,8 @@
 import random
 import tasks
 import unstutter { Grower, evenly, up_to }
+import ./excess { letters }
+import ./rounds { deal, no_doubles }
 
 // A copy of the history takes 400 KB, so there's room to check it, but not for each Grower to keep.
 test "Growers that continue a long history don't each keep it" {
@@ -30,4 +32,24 @@ test "a Grower doesn't take more memory as it goes on" {
   })
 
   expect last.size == 16
+}
+
+test "a Grower doesn't take more memory as it deals more rounds" {
+  last = tasks.isolated(tasks.Limits { memory: 1 << 20 }, () => {
+    var grower = Grower<Char>.in_rounds(letters([2, 1, 1]), no_doubles, tail_size: 16)
+    var rng = random.new(1)
+    for _ in 0..300_000 { _ = grower.next(edit rng) }
+    grower.tail()
+  })
+
+  expect last.size == 16
+}
+
+test "huge counts take no more memory than small ones" {
+  seed = each(0..8)
+  dealt = tasks.isolated(tasks.Limits { memory: 1 << 20 }, () => {
+    deal([4_000_000_000, 4_000_000_000, 0], no_doubles, 5, seed)
+  })
+
+  expect dealt == "ababa".char_list() or dealt == "babab".char_list()
 }

@@ -124,6 +124,8 @@ pub type PlainGrower {
   // The whole sequence that it's trying, and all those that have led nowhere.
   attempt: List<Note>,
   dead_ends: Set<List<Note>> = Set(),
+  // Where the rounds begin, if the weights are counts.
+  rounds_start: Size?,
 }
 
 pub data NoWayOn {}
@@ -133,14 +135,19 @@ pub fn PlainGrower.new(
   avoid: [Pattern<Note>],
   tail_size: Size,
   start: [Note],
+  rounds_start: Size? = none,
 ) -> PlainGrower {
-  PlainGrower { symbols, avoid, tail_size, released: start, attempt: start }
+  PlainGrower { symbols, avoid, tail_size, released: start, attempt: start, rounds_start }
+}
+
+fn PlainGrower.bag(self) -> List<Note> {
+  from =
+    @rounds_start else return @symbols.flat_map(entry => List.filled(entry.weight, entry.symbol))
+  bag_after(@attempt[from..], as_counts(@symbols)) else panic("each note came from the bag")
 }
 
 pub fn PlainGrower.step(edit self, number: u64) -> Note? {
-  bag = @symbols
-    .filter(entry => not @dead_ends.has(@attempt + [entry.symbol]))
-    .flat_map(entry => List.filled(entry.weight, entry.symbol))
+  bag = @bag().filter(note => not @dead_ends.has(@attempt + [note]))
   if bag.is_empty() {
     if @attempt == @released { fail NoWayOn {} }
     @dead_ends.add(@attempt)
