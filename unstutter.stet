@@ -70,6 +70,22 @@ pub SetupError is Shown {
   }
 }
 
+// Why the end of an earlier sequence can't be the round under way.
+pub type CarryOnError =
+  // The sequence has fewer symbols than were said to be in the round.
+  | too_few_symbols
+  // Those symbols are more than a round, or hold a symbol more often than its count.
+  | does_not_fit
+
+pub CarryOnError is Shown {
+  fn text(self) -> LogLine {
+    match self {
+      :too_few_symbols => "the round under way is longer than the sequence to continue"
+      :does_not_fit => "the symbols of the round under way don't fit in one round"
+    }
+  }
+}
+
 // Grows a sequence that has none of the patterns. The sequence is the symbols that have been
 // released, which are final, followed by `tail()`, which may still be rewritten.
 pub type Grower<T: Key + Copy + Owned> {
@@ -124,17 +140,25 @@ pub fn Grower.new(
   }
 }
 
-// Like `new`, but deals in rounds, each of which holds every symbol exactly its count. The first
-// round begins where `after` ends.
+// Like `new`, but deals in rounds, each of which holds every symbol exactly its count.
+//
+// The last `under_way` symbols of `after` are taken from the first round's counts. Those before
+// them matter only to the patterns.
 pub fn Grower.in_rounds(
   counts: [Counted<T>],
   avoid: [Pattern<T>],
   tail_size: Size,
   after: [T] = [],
-) -> Grower<T> fails SetupError {
+  under_way: Size = 0,
+) -> Grower<T> fails SetupError | CarryOnError {
   spec symbols = as_weights(counts)
-  spec dealing = Rounds { counts, start: after.size }
-  claim fails == not (are_usable(symbols) and is_clean(after, avoid))
+  spec fits =
+    under_way <= after.size and Rounds { counts, start: after.size - under_way }.can_carry_on(after)
+  claim fails == not (are_usable(symbols) and is_clean(after, avoid) and fits)
+  claim if fails CarryOnError(reason) {
+    not fits and (reason is :too_few_symbols) == (under_way > after.size)
+  }
+
   claim if fails SetupError(reason) {
     if reason is :invalid_start(found) {
       found.is_real(after, avoid)
@@ -144,7 +168,12 @@ pub fn Grower.in_rounds(
   }
 
   claim if succeeds {
-    result.rules == Rules { symbols, avoid, tail_size, rounds: dealing }
+    result.rules == Rules {
+      symbols,
+      avoid,
+      tail_size,
+      rounds: Rounds { counts, start: after.size - under_way },
+    }
       and result.released() == after
       and result.revisable().size == 0
   }
@@ -158,11 +187,17 @@ pub fn Grower.in_rounds(
   coded = codebook.encode_patterns(avoid)
   proof spelling.same_violations(codebook.alphabet(), start, after, coded, avoid)
   draft = released_draft(start, coded)
-  coded_rounds = numbered(counts, after.size)
+
+  if under_way > after.size { fail CarryOnError.too_few_symbols }
+  first = after.size - under_way
+  coded_rounds = numbered(counts, first)
+  deck = Deck.after(start, coded_rounds) else fail CarryOnError.does_not_fit
   Grower {
     symbols: counts.map(entry => entry.symbol),
-    search: Search.new(full_round(coded_rounds), draft, tail_size, Deck.new(coded_rounds, start)),
-    rules: proof_only(Rules { symbols: weights, avoid, tail_size, rounds: dealing }),
+    search: Search.new(full_round(coded_rounds), draft, tail_size, deck),
+    rules: proof_only(
+      Rules { symbols: weights, avoid, tail_size, rounds: Rounds { counts, start: first } }
+    ),
     codebook: proof_only(codebook),
   }
 }
@@ -326,7 +361,8 @@ pub fn generate_in_rounds<T: Key + Copy + Owned>(
   claim terminates
   claim never panics except [too_many_symbols, block_too_long]
 
-  fill_tail(Grower<T>.in_rounds(counts, avoid, tail_size: size), edit rng)
+  grower = Grower<T>.in_rounds(counts, avoid, tail_size: size) catch CarryOnError(_) { never }
+  fill_tail(grower, edit rng)
 }
 
 fn fill_tail<T: Key + Copy + Owned>(take grower: Grower<T>, edit rng: Rng) -> List<T>

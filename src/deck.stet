@@ -1,7 +1,7 @@
 // Keeps track of what the round under way has left of each code, as codes are dealt and taken back.
 import ./lottery { Lottery }
 import ./patterns { Code }
-import ./rounds { Rounds, full_round, is_numbered }
+import ./rounds { Rounds, find_excess, full_round, is_numbered }
 
 // A finished round always holds exactly its counts, so nothing has to be remembered about it.
 pub type Deck {
@@ -19,12 +19,23 @@ pub type Deck {
   claim every code in 0..@full.size() { @full.weight(code) == @rounds.quota(code) }
   claim every code in 0..@full.size() { @left.weight(code) == @rounds.left_after(@dealt, code) }
 
-pub fn Deck.new(rounds: Rounds<Code>, dealt: [Code] = []) -> Deck {
-  proved require is_numbered(rounds) and rounds.size() > 0 and rounds.start == dealt.size
-  claim result.rounds == rounds and result.dealt == dealt
+// Returns the deck that's left after these codes, or none if those from `rounds.start` on don't fit
+// in one round.
+pub fn Deck.after(dealt: [Code], rounds: Rounds<Code>) -> Deck? {
+  proved require is_numbered(rounds) and rounds.size() > 0 and rounds.start <= dealt.size
+  claim (result is not none) == rounds.can_carry_on(dealt)
+  claim if result is some(deck) { deck.rounds == rounds and deck.dealt == dealt }
 
   full = full_round(rounds)
-  Deck { full, left: full, rounds: proof_only(rounds), dealt: proof_only(dealt) }
+  under_way = dealt[rounds.start..]
+  if under_way.size > full.total() or find_excess(dealt, rounds) is not none { return none }
+
+  var left = rounds.counts.map(entry => entry.count)
+  if under_way.size < full.total() {
+    for code in under_way { left[code] -= 1 }
+  }
+
+  Deck { full, left: Lottery.new(left), rounds: proof_only(rounds), dealt: proof_only(dealt) }
 }
 
 pub fn Deck.deal(edit self, code: Code) {

@@ -1,14 +1,14 @@
 import ./rounds { Counted }
 
-fn rounds_of(counts: [u32]) -> Rounds<Code> {
+fn new_deck(counts: [u32]) -> Deck {
   coded = List.filled_by(counts.size, code => Counted<Code> { symbol: code, count: counts[code] })
-  Rounds { counts: coded }
+  Deck.after([], Rounds { counts: coded }) else panic("nothing was dealt")
 }
 
 fn Deck.counts_left(self) -> List<Int> { List.filled_by(3, code => @left.weight(code)) }
 
 test "a code goes back to its own round, however many rounds are undone" {
-  var deck = Deck.new(rounds_of([2, 0, 1]))
+  var deck = new_deck([2, 0, 1])
   codes: List<Code> = [0, 2, 0, 2, 0, 0, 0]
   left_before: List<List<Int>> = [
     [2, 0, 1],
@@ -33,7 +33,7 @@ test "a code goes back to its own round, however many rounds are undone" {
 
 test "the largest counts don't overflow" {
   most = u32.max_value()
-  var deck = Deck.new(rounds_of([most, most, 1]))
+  var deck = new_deck([most, most, 1])
   deck.deal(1)
   expect deck.counts_left() == [Int(most), most - 1, 1]
   deck.take_back(1)

@@ -70,6 +70,11 @@ pub spec fn Rounds.allow(self, sequence: [T]) -> Bool {
   every at in 0..sequence.size { not @is_excess(sequence, at) }
 }
 
+// Whether all that the sequence has from `start` on fits in one round.
+pub spec fn Rounds.can_carry_on(self, sequence: [T]) -> Bool {
+  sequence.size - @start <= @size() and @allow(sequence)
+}
+
 // A sequence that's grown by weight has no rounds, and so no counts to go over.
 pub spec fn keeps_counts<T: Key + Owned>(sequence: [T], rounds: Rounds<T>?) -> Bool {
   if rounds is some(dealing) { dealing.allow(sequence) } else { true }

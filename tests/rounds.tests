@@ -75,15 +75,17 @@ test "counts are refused as weights are" {
 }
 
 // Gives both growers the same numbers.
-fn check_against_bag(
+pub fn check_against_bag(
   symbols: [Weighted<Note>],
   avoid: [Pattern<Note>],
   tail_size: Size,
   start: [Note],
+  under_way: Size,
   seed: Int,
 ) {
-  var grower = Grower<Note>.in_rounds(model.as_counts(symbols), avoid, tail_size, after: start)
-  var plain = PlainGrower.new(symbols, avoid, tail_size, start, rounds_start: start.size)
+  var grower = Grower<Note>.in_rounds(model.as_counts(symbols), avoid, tail_size, start, under_way)
+  var plain =
+    PlainGrower.new(symbols, avoid, tail_size, start, rounds_start: start.size - under_way)
   var rng = random.new(seed)
   while plain.released.size < start.size + 16 {
     number = rng.next()
@@ -108,5 +110,5 @@ test "every number picks what it would from a bag of what the round has left" (
 ) {
   avoid = rules.first_items(3).map(rule => rule.pattern())
   start = model.without_violations(notes.first_items(12), avoid)
-  check_against_bag(model.playable(entries), avoid, tail_size, start, seed)
+  check_against_bag(model.playable(entries), avoid, tail_size, start, 0, seed)
 }

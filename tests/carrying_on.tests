@@ -1,0 +1,80 @@
+import random
+import unstutter { CarryOnError, Counted, Grower, SetupError, Violation, up_to }
+import ./model { Note, Rule, Small, TailSize }
+import ./rounds { check_against_bag }
+
+const moves: List<Counted<Text>> = [
+  Counted { symbol: "jab", count: 2 },
+  Counted { symbol: "hook", count: 1 },
+  Counted { symbol: "duck", count: 1 },
+]
+
+fn carry_on(earlier: Str, under_way: Size) -> Grower<Text> {
+  after: List<Text> = earlier.words().map(word => copy word)
+  Grower<Text>.in_rounds(moves, [:repeat(up_to(1))], tail_size: 2, after, under_way)
+}
+
+fn play(edit grower: Grower<Text>, count: Size, seed: Int) -> List<Text> {
+  var rng = random.new(seed)
+  List.filled_by(count, _ => grower.next(edit rng))
+}
+
+test "the round under way is finished first" {
+  var grower = carry_on("duck hook jab", 2)
+  expect play(edit grower, 2, each(0..20)) == ["duck", "jab"]
+}
+
+test "after a whole round, or none of one, a new round begins" {
+  var grower = carry_on("jab duck hook jab", each(0, 4))
+  round = play(edit grower, 4, each(0..20))
+  expect round.sorted() == ["duck", "hook", "jab", "jab"] and round[0] != "jab"
+}
+
+test "no symbol is in the round under way unless the caller says so" {
+  var grower = Grower<Text>.in_rounds(moves, [], tail_size: 0, after: ["hook", "hook", "bow"])
+  expect play(edit grower, 4, each(0..20)).sorted() == ["duck", "hook", "jab", "jab"]
+}
+
+test "the round under way has to be there, and to fit in one round" {
+  expect carry_on("duck hook jab", 4) fails CarryOnError.too_few_symbols
+  expect carry_on("", 1) fails CarryOnError.too_few_symbols
+  expect carry_on("hook jab hook", 2).tail().is_empty()
+  expect carry_on("hook jab hook", 3) fails CarryOnError.does_not_fit
+  expect carry_on("bow jab", 1).tail().is_empty()
+  expect carry_on("bow jab", 2) fails CarryOnError.does_not_fit
+
+  // These keep the counts, but run into a second round.
+  expect carry_on("jab duck jab hook jab", 5) fails CarryOnError.does_not_fit
+}
+
+test "a pattern in the earlier sequence is refused, even before the round under way" {
+  expect carry_on("bow bow jab", each(1, 2, 4)) fails SetupError.invalid_start(Violation {
+    pattern: 0,
+    start: 0,
+    end: 2,
+  })
+}
+
+test "it carries on as a bag would, or is refused if no bag could" (
+  entries: List<(Note, Small)>,
+  rules: List<Rule>,
+  notes: List<Note>,
+  tail_size: TailSize,
+  seed: Int,
+) {
+  symbols = model.playable(entries)
+  counts = model.as_counts(symbols)
+  avoid = rules.first_items(3).map(rule => rule.pattern())
+  start = model.without_violations(notes.first_items(12), avoid)
+  round = model.bag_after([], counts) else panic("nothing was taken")
+  for under_way in 0..=start.size {
+    if under_way <= round.size
+        and model.bag_after(start.last_items(under_way), counts) is not none {
+      check_against_bag(symbols, avoid, tail_size, start, under_way, seed)
+    } else {
+      expect Grower<Note>.in_rounds(
+        counts, avoid, tail_size, start, under_way,
+      ) fails CarryOnError.does_not_fit
+    }
+  }
+}
