@@ -57,3 +57,23 @@ pub fn Deck.take_back(edit self, code: Code) {
   @left.add_ticket(code)
   @dealt = proof_only(@dealt[..@dealt.size - 1])
 }
+
+// Looks for a code that would have to come twice in a row if `wanted` more were dealt after `last`,
+// because there are too few others to keep it apart.
+pub fn Deck.crowded_code(self, wanted: Size, last: Code?) -> Code? {
+  places = @left.total()
+  code = @left.likely_majority()
+  if is_crowded(min(wanted, places), places - @left.weight(code), last == code) { return code }
+
+  // This round may have to end with the code that the next has to begin with.
+  if wanted - places < @full.total() { return none }
+  both = places + @full.total()
+  common = @full.likely_majority()
+  others = both - @left.weight(common) - @full.weight(common)
+  if is_crowded(both, others, last == common) { common } else { none }
+}
+
+// A code can follow each of the others, and can come first too, unless it has just been played.
+fn is_crowded(places: Size, others: Int, was_just_played: Bool) -> Bool {
+  places - others > others + Int(not was_just_played)
+}

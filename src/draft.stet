@@ -92,6 +92,21 @@ pub fn Draft.release(edit self) {
   }
 }
 
+// Returns the last code, or none if there isn't one or it has been forgotten.
+pub fn Draft.last(self) -> Code? {
+  claim if result is some(code) { (@released() + @open()).last() == code }
+
+  @window.last()
+}
+
+// Whether the code makes a pattern by coming twice in a row, whatever is around it.
+pub fn Draft.forbids_double(self, code: Code) -> Bool {
+  claim result
+    == any pattern in @patterns { matches(pattern, [code, code]) or matches(pattern, [code]) }
+
+  ends_with_pattern([code, code], @patterns)
+}
+
 fn ends_with_pattern(codes: [Code], patterns: [Pattern<Code>]) -> Bool {
   claim result == not has_clean_ending(codes, patterns)
 

@@ -115,6 +115,18 @@ pub fn Lottery.draw(self, number: u64, ruled_out: CodeSet) -> Code? {
     if ticket >= @bounds[code] { ticket += @weight(code) }
   }
 
+  @holder(ticket)
+}
+
+// If a code has more than half of the tickets, it's this one, since it must have the middle ticket.
+pub fn Lottery.likely_majority(self) -> Code {
+  proved require @total() > 0
+  claim @offers(result)
+
+  @holder(@total() / 2)
+}
+
+fn Lottery.holder(self, ticket: Int) -> Code {
   @bounds.partition_point(bound => bound <= ticket) - 1
 }
 

@@ -146,6 +146,14 @@ fn Search.draw(self, number: u64) -> Code? {
 
   ruled_out = @ruled_out[@draft.open().size]
   deck = @deck else return @lottery.draw(number, ruled_out)
+
+  // Without this, a round that has too much of one code left would be tried in every order. It only
+  // looks as far as the goal, since a round that can't be finished may still lengthen the sequence.
+  wanted = @tail.size + 1 - @draft.open().size
+  if deck.crowded_code(wanted, @draft.last()) is some(code) and @draft.forbids_double(code) {
+    return none
+  }
+
   deck.left.draw(number, ruled_out)
 }
 

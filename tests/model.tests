@@ -168,3 +168,12 @@ pub fn PlainGrower.step(edit self, number: u64) -> Note? {
   @released.push(note)
   note
 }
+
+// Takes one step, or steps with the same number until the sequence is longer.
+pub fn PlainGrower.advance(edit self, number: u64, until_longer: Bool) -> Note? {
+  size = @tail.size
+  loop {
+    released = @step(number)
+    if not until_longer or released is not none or @tail.size > size { return released }
+  }
+}

@@ -74,7 +74,17 @@ test "counts are refused as weights are" {
   expect generate_in_rounds(twice, [], size, edit rng) fails SetupError.duplicate_symbol(1)
 }
 
-// Gives both growers the same numbers.
+fn advance(edit grower: Grower<Note>, number: u64, until_longer: Bool) -> Note? {
+  size = grower.tail().size
+  loop {
+    released = grower.step(number)
+    if not until_longer or released is not none or grower.tail().size > size { return released }
+  }
+}
+
+// Gives both growers the same numbers. Where a double is forbidden, the real one may skip a dead
+// end that the plain one searches. So there, both keep one number until the sequence grows, and
+// then have to agree.
 pub fn check_against_bag(
   symbols: [Weighted<Note>],
   avoid: [Pattern<Note>],
@@ -86,15 +96,17 @@ pub fn check_against_bag(
   var grower = Grower<Note>.in_rounds(model.as_counts(symbols), avoid, tail_size, start, under_way)
   var plain =
     PlainGrower.new(symbols, avoid, tail_size, start, rounds_start: start.size - under_way)
+  may_skip =
+    symbols.any(entry => not model.violations([entry.symbol, entry.symbol], avoid).is_empty())
   var rng = random.new(seed)
   while plain.released.size < start.size + 16 {
     number = rng.next()
-    expected = plain.step(number) catch _ {
-      expect grower.step(number) fails Stuck {}
+    expected = plain.advance(number, may_skip) catch _ {
+      expect advance(edit grower, number, may_skip) fails Stuck {}
       break
     }
 
-    expect grower.step(number) == expected
+    expect advance(edit grower, number, may_skip) == expected
     expect grower.tail() == plain.tail
   }
 
