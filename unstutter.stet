@@ -182,7 +182,11 @@ pub fn Grower.in_rounds(
   claim never panics except [too_many_symbols, block_too_long]
 
   weights = as_weights(counts)
-  var codebook = codebook_for(weights)
+  _ = codebook_for(weights)
+
+  // Each code in the deck makes every step slower, so those that are never played are left out.
+  played = counts.filter(entry => entry.count > 0)
+  var codebook = codebook_for(as_weights(played))
   start = codebook.encode_all(after)
   coded = codebook.encode_patterns(avoid)
   proof spelling.same_violations(codebook.alphabet(), start, after, coded, avoid)
@@ -190,10 +194,10 @@ pub fn Grower.in_rounds(
 
   if under_way > after.size { fail CarryOnError.too_few_symbols }
   first = after.size - under_way
-  coded_rounds = numbered(counts, first)
+  coded_rounds = numbered(played, first)
   deck = Deck.after(start, coded_rounds) else fail CarryOnError.does_not_fit
   Grower {
-    symbols: counts.map(entry => entry.symbol),
+    symbols: played.map(entry => entry.symbol),
     search: Search.new(full_round(coded_rounds), draft, tail_size, deck),
     rules: proof_only(
       Rules { symbols: weights, avoid, tail_size, rounds: Rounds { counts, start: first } }

@@ -31,7 +31,7 @@ fn check_round(songs: [u32], seed: Int) -> Duration {
   if playlist.size != min(size, 2 * others + 1) { panic("{songs} gave {playlist.size} songs") }
   if first_violation(playlist, [:repeat(up_to(1))]) is not none { panic("{songs} gave a double") }
   if first_excess(playlist, counts) is not none { panic("{songs} went over a count") }
-  if took > 1s { panic("{songs} took {took} with seed {seed}") }
+  if took > 1s { panic("a round of {size} took {took} with seed {seed}") }
   took
 }
 
@@ -52,6 +52,9 @@ fn main() {
       }
     }
   }
+
+  // Most of a large library may be left out of the round.
+  slowest = max(slowest, check_round(library(1000, 500, 1) + List.filled(200_000, u32(0)), seed: 1))
 
   Console.print("the slowest round took {slowest}")
 }
