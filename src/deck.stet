@@ -1,4 +1,6 @@
 // Keeps track of what the round under way has left of each code, as codes are dealt and taken back.
+import ./counting
+import ./crowding
 import ./lottery { Lottery }
 import ./patterns { Code }
 import ./rounds { Rounds, find_excess, full_round, is_numbered }
@@ -30,9 +32,20 @@ pub fn Deck.after(dealt: [Code], rounds: Rounds<Code>) -> Deck? {
   under_way = dealt[rounds.start..]
   if under_way.size > full.total() or find_excess(dealt, rounds) is not none { return none }
 
+  proof counting.quota_of_codes(rounds)
+  proof counting.same_round(rounds, rounds.start, dealt.size)
   var left = rounds.counts.map(entry => entry.count)
   if under_way.size < full.total() {
-    for code in under_way { left[code] -= 1 }
+    for at, code in under_way {
+      invariant left.size == rounds.counts.size and left.sum() == rounds.size() - at
+      invariant every other in 0..left.size {
+        left[other] == rounds.quota(other) - under_way[..at].count_of(other)
+      }
+
+      proof counting.within_quota(rounds, dealt, rounds.start, rounds.start + at + 1, code)
+      prove dealt[rounds.start..rounds.start + at + 1] == under_way[..at] + [code]
+      left[code] -= 1
+    }
   }
 
   Deck { full, left: Lottery.new(left), rounds: proof_only(rounds), dealt: proof_only(dealt) }
@@ -42,6 +55,10 @@ pub fn Deck.deal(edit self, code: Code) {
   proved require @left.offers(code)
   claim @dealt == old @dealt + [code] and @rounds == old @rounds
 
+  proof counting.one_more(@rounds, @dealt, code)
+  proof counting.same_round(@rounds, @dealt.size, @dealt.size + 1)
+  spec from = @rounds.start_of(@dealt.size)
+  prove (@dealt + [code])[from..] == @dealt[from..] + [code]
   @left.remove_ticket(code)
   if @left.total() == 0 { @left = @full }
   @dealt = proof_only(@dealt + [code])
@@ -52,6 +69,23 @@ pub fn Deck.take_back(edit self, code: Code) {
   proved require @dealt.size > @rounds.start and @dealt[@dealt.size - 1] == code
   claim old @dealt == @dealt + [code] and @rounds == old @rounds
 
+  spec earlier = @dealt[..@dealt.size - 1]
+  spec from = @rounds.start_of(earlier.size)
+  proof counting.same_round(@rounds, earlier.size, @dealt.size)
+  proof counting.same_round(@rounds, earlier.size, from)
+  proof counting.allows_start(@rounds, earlier, [code])
+  prove @dealt == earlier + [code] and @dealt[from..] == earlier[from..] + [code]
+  prove every other: Code {
+    if @dealt.size == from + @rounds.size() {
+      @dealt[from..].count_of(other) == @rounds.quota(other)
+    }
+  } by {
+    counting.others_within_quota(@rounds, @dealt, from, @dealt.size, other)
+  }
+
+  proof counting.within_quota(@rounds, @dealt, from, @dealt.size, code)
+  proof counting.quota_of_codes(@rounds)
+
   // If this round hasn't begun, the code was the last of the round before.
   if @left.total() == @full.total() { @left.clear() }
   @left.add_ticket(code)
@@ -61,6 +95,10 @@ pub fn Deck.take_back(edit self, code: Code) {
 // Looks for a code that would have to come twice in a row if `wanted` more were dealt after `last`,
 // because there are too few others to keep it apart.
 pub fn Deck.crowded_code(self, wanted: Size, last: Code?) -> Code? {
+  claim if result is some(code) {
+    crowding.is_crowded_within(@rounds, @dealt, wanted, code, last == code)
+  }
+
   places = @left.total()
   code = @left.likely_majority()
   if is_crowded(min(wanted, places), places - @left.weight(code), last == code) { return code }
@@ -76,4 +114,15 @@ pub fn Deck.crowded_code(self, wanted: Size, last: Code?) -> Code? {
 // A code can follow each of the others, and can come first too, unless it has just been played.
 fn is_crowded(places: Size, others: Int, was_just_played: Bool) -> Bool {
   places - others > others + Int(not was_just_played)
+}
+
+// The deck has a ticket for exactly the codes that may come next.
+pub proof fn offers_what_fits(deck: Deck, code: Code) {
+  claim deck.left.offers(code) == deck.rounds.allow(deck.dealt + [code])
+  claim if deck.left.offers(code) {
+    code < deck.rounds.counts.size and deck.rounds.quota(code) > 0
+  }
+
+  counting.one_more(deck.rounds, deck.dealt, code)
+  counting.quota_of_codes(deck.rounds)
 }

@@ -1,5 +1,6 @@
 // A sequence that refuses any symbol that would complete a pattern. Its start has been released and
 // can't change, and the rest is open to being erased.
+import ./crowding
 import ./endings { find_ending }
 import ./patterns { Code, Pattern, is_clean, longest_span, matches }
 
@@ -101,8 +102,7 @@ pub fn Draft.last(self) -> Code? {
 
 // Whether the code makes a pattern by coming twice in a row, whatever is around it.
 pub fn Draft.forbids_double(self, code: Code) -> Bool {
-  claim result
-    == any pattern in @patterns { matches(pattern, [code, code]) or matches(pattern, [code]) }
+  claim result == crowding.forbids_double(@patterns, code)
 
   ends_with_pattern([code, code], @patterns)
 }

@@ -45,6 +45,9 @@ pub fn Lottery.new(weights: [u32]) -> Lottery {
     result.offers(code) == (code < weights.size and weights[code] > 0)
   }
 
+  claim result.size() == weights.size and result.total() == weights.sum()
+  claim every code, weight in weights { result.weight(code) == weight }
+
   var bounds: List<Int> = [0]
   for code, weight in weights {
     invariant bounds[code] <= code * u32.max_value()

@@ -1,4 +1,5 @@
 // What it means for a sequence to be dealt in rounds, and where one goes over its counts.
+import ./counting
 import ./lottery { Lottery }
 import ./patterns { Code }
 
@@ -13,13 +14,20 @@ pub fn find_excess(codes: [Code], rounds: Rounds<Code>) -> Size? {
   claim (result is none) == rounds.allow(codes)
   claim if result is some(at) { rounds.is_first_excess(codes, at) }
 
+  proof counting.quota_of_codes(rounds)
   size = full_round(rounds).total()
   var seen = Map<Code, Int>()
   for at in rounds.start..codes.size {
-    if (at - rounds.start) % size == 0 { seen.clear() }
+    invariant every earlier in 0..at { not rounds.is_excess(codes, earlier) }
+    invariant every code: Code {
+      (seen.get(code) else 0) == codes[rounds.start_of(at)..at].count_of(code)
+    }
+
+    proof counting.same_round(rounds, at, at + 1)
     code = codes[at]
     seen.increment(code)
     if code >= rounds.counts.size or seen[code] > rounds.counts[code].count { return at }
+    if (at + 1 - rounds.start) % size == 0 { seen.clear() }
   }
 
   none
@@ -27,6 +35,11 @@ pub fn find_excess(codes: [Code], rounds: Rounds<Code>) -> Size? {
 
 // A lottery with a ticket for each place in a round.
 pub fn full_round(rounds: Rounds<Code>) -> Lottery {
+  proved require is_numbered(rounds)
+  claim result.size() == rounds.counts.size and result.total() == rounds.size()
+  claim every code in 0..result.size() { result.weight(code) == rounds.quota(code) }
+
+  proof counting.quota_of_codes(rounds)
   Lottery.new(rounds.counts.map(entry => entry.count))
 }
 
@@ -37,16 +50,22 @@ pub fn full_round(rounds: Rounds<Code>) -> Lottery {
 pub spec fn Rounds.size(self) -> Int { @counts.sum(entry => Int(entry.count)) }
 
 // How often a round holds the symbol, which is 0 if it isn't listed.
-pub spec fn Rounds.quota(self, symbol: T) -> Int {
-  if @counts.find_where(entry => entry.symbol == symbol) is some(at) {
-    @counts[at].count
-  } else {
-    0
-  }
+pub spec fn Rounds.quota(self, symbol: T) -> Int { quota_in(@counts, symbol) }
+
+pub spec fn quota_in<T: Key + Owned>(counts: [Counted<T>], symbol: T) -> Int {
+  claim result >= 0
+
+  if counts.find_where(entry => entry.symbol == symbol) is some(at) { counts[at].count } else { 0 }
 }
 
 // Where the round that includes an index begins.
 pub spec fn Rounds.start_of(self, at: Int) -> Int {
+  opaque
+
+  claim result <= at and if at >= @start { @start <= result } else { result == at }
+  claim if @size() > 0 { at < result + @size() }
+  claim if @size() > 0 and @start <= at < @start + @size() { result == @start }
+
   if at < @start or @size() <= 0 { at } else { at - (at - @start) % @size() }
 }
 

@@ -3,8 +3,9 @@
 // The draft is the path that the search is on, and gets shorter when it backs up. The tail is the
 // longest path so far, and is only replaced by a longer one. So the caller never sees the sequence
 // shrink, and there's nothing to undo when the search is stuck or left unfinished.
+import ./crowding
 import ./dead_ends { Goal, are_dead_ends, can_reach }
-import ./deck { Deck }
+import ./deck { Deck, offers_what_fits }
 import ./draft { Draft }
 import ./lottery { CodeSet, Lottery }
 import ./patterns { Code, is_clean }
@@ -151,7 +152,15 @@ fn Search.draw(self, number: u64) -> Code? {
   // looks as far as the goal, since a round that can't be finished may still lengthen the sequence.
   wanted = @tail.size + 1 - @draft.open().size
   if deck.crowded_code(wanted, @draft.last()) is some(code) and @draft.forbids_double(code) {
+    proof crowding.leads_nowhere(deck.dealt, @goal(), deck.rounds, code, @draft.last() == code)
     return none
+  }
+
+  prove every code: Code {
+    deck.left.offers(code) == deck.rounds.allow(deck.dealt + [code])
+      and if deck.left.offers(code) { @lottery.offers(code) }
+  } by {
+    offers_what_fits(deck, code)
   }
 
   deck.left.draw(number, ruled_out)

@@ -1,6 +1,7 @@
 // What it means for codes to stand for the caller's symbols, and why both then have the same
 // patterns in the same places. Nothing here runs.
 import ./patterns { Code, Pattern, is_clean, matches }
+import ./rounds { Rounds }
 import ./violations { Violation }
 
 // In an alphabet, a symbol's code is its index.
@@ -42,6 +43,16 @@ pub spec fn spells_patterns<T: Key + Owned>(
 ) -> Bool {
   coded.size == patterns.size
     and every at, pattern in patterns { spells_pattern(alphabet, coded[at], pattern) }
+}
+
+pub spec fn spells_rounds<T: Key + Owned>(
+  alphabet: [T],
+  coded: Rounds<Code>,
+  rounds: Rounds<T>,
+) -> Bool {
+  coded.start == rounds.start
+    and coded.size() == rounds.size()
+    and every code, symbol in alphabet { coded.quota(code) == rounds.quota(symbol) }
 }
 
 proof fn same_matches<T: Key + Owned>(
@@ -104,4 +115,32 @@ proof fn same_permutations<T: Key + Owned>(
     first_codes.count_of(codes[at]) == first.count_of(symbols[at])
       and second_codes.count_of(codes[at]) == second.count_of(symbols[at])
   }
+}
+
+// Codes and symbols go over their counts in the same places.
+pub proof fn same_excesses<T: Key + Owned>(
+  alphabet: [T],
+  codes: [Code],
+  symbols: [T],
+  coded: Rounds<Code>,
+  rounds: Rounds<T>,
+) {
+  require is_alphabet(alphabet),
+    spells(alphabet, codes, symbols),
+    spells_rounds(alphabet, coded, rounds)
+  claim every at in 0..codes.size { coded.is_excess(codes, at) == rounds.is_excess(symbols, at) }
+  claim coded.allow(codes) == rounds.allow(symbols)
+
+  prove every at in 0..codes.size {
+    coded.is_excess(codes, at) == rounds.is_excess(symbols, at)
+  } by {
+    from = rounds.start_of(at)
+    prove coded.start_of(at) == from
+    same_count(alphabet, codes[from..at + 1], symbols[from..at + 1], codes[at])
+  }
+}
+
+proof fn same_count<T: Key + Owned>(alphabet: [T], codes: [Code], symbols: [T], code: Code) {
+  require is_alphabet(alphabet), spells(alphabet, codes, symbols), code < alphabet.size
+  claim codes.count_of(code) == symbols.count_of(alphabet[code])
 }

@@ -1,0 +1,126 @@
+// Facts about rounds, for the proofs in the other modules. Nothing here runs.
+import ./patterns { Code }
+import ./rounds { Counted, Rounds, is_numbered, quota_in }
+
+// A round takes up `size` indexes, and the next one begins straight after them.
+pub proof fn same_round<T: Key + Owned>(rounds: Rounds<T>, at: Int, other: Int) {
+  require rounds.size() > 0, at >= rounds.start
+
+  spec from = rounds.start_of(at)
+  claim if from <= other < from + rounds.size() { rounds.start_of(other) == from }
+  claim if other == from + rounds.size() { rounds.start_of(other) == other }
+  claim if other == from - 1 and other >= rounds.start {
+    rounds.start_of(other) == from - rounds.size()
+  }
+}
+
+pub proof fn allows_start<T: Key + Owned>(rounds: Rounds<T>, sequence: [T], ending: [T]) {
+  claim if rounds.allow(sequence + ending) { rounds.allow(sequence) }
+
+  prove every at in 0..sequence.size {
+    rounds.is_excess(sequence + ending, at) == rounds.is_excess(sequence, at)
+  } by {
+    prove (sequence + ending)[rounds.start_of(at)..at + 1] == sequence[rounds.start_of(at)..at + 1]
+  }
+}
+
+// A symbol may come next exactly when the round has some of it left.
+pub proof fn one_more<T: Key + Owned>(rounds: Rounds<T>, sequence: [T], symbol: T) {
+  require rounds.start <= sequence.size
+  claim rounds.allow(sequence + [symbol])
+    == (rounds.allow(sequence) and rounds.left_after(sequence, symbol) > 0)
+
+  longer = sequence + [symbol]
+  prove every at in 0..sequence.size {
+    rounds.is_excess(longer, at) == rounds.is_excess(sequence, at)
+  } by {
+    prove longer[rounds.start_of(at)..at + 1] == sequence[rounds.start_of(at)..at + 1]
+  }
+
+  from = rounds.start_of(sequence.size)
+  prove longer[from..sequence.size + 1] == sequence[from..] + [symbol]
+  prove rounds.is_excess(longer, sequence.size) == (rounds.left_after(sequence, symbol) <= 0)
+}
+
+// No part of a round holds a symbol more often than its count.
+pub proof fn within_quota<T: Key + Owned>(
+  rounds: Rounds<T>,
+  sequence: [T],
+  from: Int,
+  end: Int,
+  symbol: T,
+) {
+  require rounds.size() > 0,
+    rounds.allow(sequence),
+    rounds.start <= from,
+    rounds.start_of(from) == from
+  require from <= end <= sequence.size, end <= from + rounds.size()
+  decreases end - from
+  claim sequence[from..end].count_of(symbol) <= rounds.quota(symbol)
+
+  if end > from {
+    within_quota(rounds, sequence, from, end - 1, symbol)
+    same_round(rounds, from, end - 1)
+    prove not rounds.is_excess(sequence, end - 1)
+    prove sequence[from..end] == sequence[from..end - 1] + [sequence[end - 1]]
+  }
+}
+
+// Nor does it hold more of the other symbols than their counts add up to. So a whole round has
+// exactly its count of each.
+pub proof fn others_within_quota<T: Key + Owned>(
+  rounds: Rounds<T>,
+  sequence: [T],
+  from: Int,
+  end: Int,
+  symbol: T,
+) {
+  require rounds.size() > 0,
+    rounds.allow(sequence),
+    rounds.start <= from,
+    rounds.start_of(from) == from
+  require from <= end <= sequence.size, end <= from + rounds.size()
+
+  spec round = sequence[from..end]
+  claim round.count_of(symbol) <= rounds.quota(symbol)
+  claim round.size - round.count_of(symbol) <= rounds.size() - rounds.quota(symbol)
+
+  prove every other: T { round.count_of(other) <= rounds.quota(other) } by {
+    within_quota(rounds, sequence, from, end, other)
+  }
+
+  others_add_up(rounds.counts, round, symbol)
+}
+
+proof fn others_add_up<T: Key + Owned>(counts: [Counted<T>], round: [T], symbol: T) {
+  require every other: T { round.count_of(other) <= quota_in(counts, other) }
+  decreases counts.size
+  claim round.size - round.count_of(symbol)
+    <= counts.sum(entry => Int(entry.count)) - quota_in(counts, symbol)
+
+  if counts.size == 0 {
+    if round.size > 0 { count_of_positive(round, round[0]) }
+  } else {
+    first = counts[0].symbol
+    rest = round.filter(other => other != first)
+    prove every other: T { rest.count_of(other) <= quota_in(counts[1..], other) } by {
+      leaving_out(round, first, other)
+    }
+
+    leaving_out(round, first, symbol)
+    others_add_up(counts[1..], rest, symbol)
+  }
+}
+
+proof fn leaving_out<T: Key + Owned>(round: [T], left_out: T, symbol: T) {
+  spec rest = round.filter(other => other != left_out)
+  claim rest.size == round.size - round.count_of(left_out)
+  claim rest.count_of(symbol) == if symbol == left_out { 0 } else { round.count_of(symbol) }
+}
+
+pub proof fn quota_of_codes(rounds: Rounds<Code>) {
+  require is_numbered(rounds)
+  claim every code: Code {
+    rounds.quota(code) == if code < rounds.counts.size { Int(rounds.counts[code].count) } else { 0 }
+  }
+}
