@@ -6,12 +6,13 @@ part proofs/grower
 
 import random { Rng }
 import ./src/codebook { Codebook }
+import ./src/counting
 import ./src/deck { Deck }
 import ./src/draft { Draft }
 import ./src/endings { block_too_long }
 import ./src/lottery { Lottery, too_many_symbols }
 import ./src/patterns { Code, is_clean }
-import ./src/rounds { find_excess, full_round, keeps_counts }
+import ./src/rounds { find_excess, full_round, is_numbered, keeps_counts, quota_in }
 import ./src/search { Search }
 import ./src/spelling { decoded, is_alphabet, spells, spells_patterns }
 import ./src/violations
@@ -95,7 +96,7 @@ pub type Grower<T: Key + Copy + Owned> {
   pub readonly rules: ProofOnly<Rules<T>>,
   codebook: ProofOnly<Codebook<T>>,
 }
-  claim @symbols.is_prefix_of(@codebook.alphabet()) and @symbols.size == @rules.symbols.size
+  claim @symbols.is_prefix_of(@codebook.alphabet()) and @symbols.size == @search.lottery.size()
   claim follows(@search, @rules, @codebook.alphabet())
   claim @rules.allow(@released(), @revisable()) and @revisable().size <= @rules.tail_size
 
@@ -186,6 +187,10 @@ pub fn Grower.in_rounds(
 
   // Each code in the deck makes every step slower, so those that are never played are left out.
   played = counts.filter(entry => entry.count > 0)
+  proof counting.zeros_dont_matter(counts)
+  proof counting.quota_of_entries(counts)
+  proof counting.quota_of_entries(played)
+  prove are_usable(as_weights(played))
   var codebook = codebook_for(as_weights(played))
   start = codebook.encode_all(after)
   coded = codebook.encode_patterns(avoid)
@@ -195,13 +200,19 @@ pub fn Grower.in_rounds(
   if under_way > after.size { fail CarryOnError.too_few_symbols }
   first = after.size - under_way
   coded_rounds = numbered(played, first)
+  proof numbering_keeps_counts(codebook.alphabet(), played, coded_rounds)
+  proof spelling.same_excesses(codebook.alphabet(), start, after, coded_rounds, Rounds {
+    counts,
+    start: first,
+  })
+
   deck = Deck.after(start, coded_rounds) else fail CarryOnError.does_not_fit
+  spec rules = Rules { symbols: weights, avoid, tail_size, rounds: Rounds { counts, start: first } }
+  proof plays_the_counted(codebook.alphabet(), counts, rules)
   Grower {
     symbols: played.map(entry => entry.symbol),
     search: Search.new(full_round(coded_rounds), draft, tail_size, deck),
-    rules: proof_only(
-      Rules { symbols: weights, avoid, tail_size, rounds: Rounds { counts, start: first } }
-    ),
+    rules: proof_only(rules),
     codebook: proof_only(codebook),
   }
 }
@@ -226,6 +237,8 @@ fn codebook_for<T: Key + Copy + Owned>(symbols: [Weighted<T>]) -> Codebook<T> fa
 
 // The same rounds, with each symbol's index as its code.
 fn numbered<T: Key + Owned>(counts: [Counted<T>], start: Size) -> Rounds<Code> {
+  claim is_numbering_of(result, counts) and result.start == start
+
   coded =
     List.filled_by(counts.size, code => Counted<Code> { symbol: code, count: counts[code].count })
   Rounds { counts: coded, start }
@@ -433,7 +446,11 @@ pub fn first_excess<T: Key + Copy + Owned>(sequence: [T], counts: [Counted<T>]) 
   claim never panics except [too_many_symbols]
 
   var codebook = codebook_for(as_weights(counts))
-  find_excess(codebook.encode_all(sequence), numbered(counts, 0))
+  codes = codebook.encode_all(sequence)
+  coded = numbered(counts, 0)
+  proof numbering_keeps_counts(codebook.alphabet(), counts, coded)
+  proof spelling.same_excesses(codebook.alphabet(), codes, sequence, coded, dealing)
+  find_excess(codes, coded)
 }
 
 fn encode<T: Key + Copy + Owned>(

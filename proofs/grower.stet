@@ -4,12 +4,17 @@ part of unstutter
 // Whether the search is working to these rules, with the alphabet's codes for their symbols.
 spec fn follows<T: Key + Owned>(search: Search, rules: Rules<T>, alphabet: [T]) -> Bool {
   is_alphabet(alphabet)
-    and rules.symbols.map(entry => entry.symbol).is_prefix_of(alphabet)
+    and every entry in rules.symbols { entry.weight == 0 or alphabet.has(entry.symbol) }
     and search.tail_size == rules.tail_size
     and every code in search.sequence() { code < alphabet.size }
     and spells_patterns(alphabet, search.draft.patterns, rules.avoid)
     and every code: Code {
-      search.lottery.offers(code) == (code < rules.symbols.size and rules.symbols[code].weight > 0)
+      search.lottery.offers(code) == (code < alphabet.size and rules.plays(alphabet[code]))
+    }
+    and match (search.rounds(), rules.rounds) {
+      (some(coded), some(dealing)) => spelling.spells_rounds(alphabet, coded, dealing)
+      (none, none) => true
+      else => false
     }
 }
 
@@ -20,13 +25,24 @@ proof fn keeps_rules<T: Key + Owned>(search: Search, rules: Rules<T>, alphabet: 
   claim rules.allow(released, decoded(alphabet, search.tail.items()))
 
   tail = decoded(alphabet, search.tail.items())
-  spelling.same_violations(
-    alphabet,
-    search.sequence(),
-    released + tail,
-    search.draft.patterns,
-    rules.avoid,
-  )
+  valid_alike(search, rules, alphabet, search.sequence(), released + tail)
+}
+
+proof fn valid_alike<T: Key + Owned>(
+  search: Search,
+  rules: Rules<T>,
+  alphabet: [T],
+  codes: [Code],
+  symbols: [T],
+) {
+  require follows(search, rules, alphabet), spells(alphabet, codes, symbols)
+  claim is_clean(codes, search.draft.patterns) == is_clean(symbols, rules.avoid)
+  claim keeps_counts(codes, search.rounds()) == keeps_counts(symbols, rules.rounds)
+
+  spelling.same_violations(alphabet, codes, symbols, search.draft.patterns, rules.avoid)
+  if search.rounds() is some(coded) and rules.rounds is some(dealing) {
+    spelling.same_excesses(alphabet, codes, symbols, coded, dealing)
+  }
 }
 
 proof fn stuck_alike<T: Key + Owned>(search: Search, rules: Rules<T>, alphabet: [T]) {
@@ -41,7 +57,7 @@ proof fn stuck_alike<T: Key + Owned>(search: Search, rules: Rules<T>, alphabet: 
 
   prove every ending: List<T> {
     if ending.size > search.tail.size and rules.allow(released, ending) {
-      search.is_continuation(ending.map(symbol => code_of(rules, symbol)))
+      search.is_continuation(ending.map(symbol => code_of(alphabet, symbol)))
     }
   } by {
     has_codes(search, rules, alphabet, ending)
@@ -53,22 +69,52 @@ proof fn has_codes<T: Key + Owned>(search: Search, rules: Rules<T>, alphabet: [T
   require follows(search, rules, alphabet)
 
   spec released = decoded(alphabet, search.released())
-  spec codes = ending.map(symbol => code_of(rules, symbol))
+  spec codes = ending.map(symbol => code_of(alphabet, symbol))
   claim if ending.size > search.tail.size and rules.allow(released, ending) {
     search.is_continuation(codes)
   }
 
   if rules.allow(released, ending) {
-    spelling.same_violations(
-      alphabet,
-      search.released() + codes,
-      released + ending,
-      search.draft.patterns,
-      rules.avoid,
-    )
+    prove spells(alphabet, codes, ending)
+    valid_alike(search, rules, alphabet, search.released() + codes, released + ending)
   }
 }
 
-spec fn code_of<T: Key + Owned>(rules: Rules<T>, symbol: T) -> Code {
-  rules.symbols.find_where(entry => entry.symbol == symbol) else 0
+spec fn code_of<T: Key + Owned>(alphabet: [T], symbol: T) -> Code { alphabet.find(symbol) else 0 }
+
+// Numbering the counts keeps their meaning, in any alphabet that starts with their symbols.
+proof fn numbering_keeps_counts<T: Key + Owned>(
+  alphabet: [T],
+  counts: [Counted<T>],
+  coded: Rounds<Code>,
+) {
+  require is_alphabet(alphabet), counts.map(entry => entry.symbol).is_prefix_of(alphabet)
+  require is_numbering_of(coded, counts)
+  claim every code, symbol in alphabet { coded.quota(code) == quota_in(counts, symbol) }
+
+  counting.quota_of_codes(coded)
+}
+
+spec fn is_numbering_of<T: Key + Owned>(coded: Rounds<Code>, counts: [Counted<T>]) -> Bool {
+  is_numbered(coded)
+    and coded.counts.size == counts.size
+    and every code, entry in counts { coded.counts[code].count == entry.count }
+    and coded.size() == counts.sum(entry => Int(entry.count))
+}
+
+// The symbols that the rules play are those with a count, which are the first in the alphabet.
+proof fn plays_the_counted<T: Key + Owned>(alphabet: [T], counts: [Counted<T>], rules: Rules<T>) {
+  spec played = counts.filter(entry => entry.count > 0)
+
+  require is_alphabet(alphabet), played.map(entry => entry.symbol).is_prefix_of(alphabet)
+  require rules.symbols.size == counts.size
+  require every at, entry in counts {
+    rules.symbols[at].symbol == entry.symbol and rules.symbols[at].weight == entry.count
+  }
+
+  claim every entry in rules.symbols { entry.weight == 0 or alphabet.has(entry.symbol) }
+  claim every code, symbol in alphabet { rules.plays(symbol) == (code < played.size) }
+
+  prove every entry in counts { entry.count == 0 or played.has(entry) }
+  prove every code, entry in played { counts.has(entry) and alphabet[code] == entry.symbol }
 }

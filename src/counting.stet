@@ -124,3 +124,28 @@ pub proof fn quota_of_codes(rounds: Rounds<Code>) {
     rounds.quota(code) == if code < rounds.counts.size { Int(rounds.counts[code].count) } else { 0 }
   }
 }
+
+pub spec fn are_distinct<T: Key + Owned>(counts: [Counted<T>]) -> Bool {
+  every j in 0..counts.size {
+    every i in 0..j { counts[i].symbol != counts[j].symbol }
+  }
+}
+
+pub proof fn quota_of_entries<T: Key + Owned>(counts: [Counted<T>]) {
+  require are_distinct(counts)
+  claim every entry in counts { quota_in(counts, entry.symbol) == entry.count }
+}
+
+// Leaving out the counts of 0 changes nothing about a round.
+pub proof fn zeros_dont_matter<T: Key + Owned>(counts: [Counted<T>]) {
+  require are_distinct(counts)
+
+  spec played = counts.filter(entry => entry.count > 0)
+  claim are_distinct(played)
+  claim played.sum(entry => Int(entry.count)) == counts.sum(entry => Int(entry.count))
+  claim every symbol: T { quota_in(played, symbol) == quota_in(counts, symbol) }
+
+  prove are_distinct(played)
+  quota_of_entries(counts)
+  quota_of_entries(played)
+}
