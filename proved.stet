@@ -1,8 +1,12 @@
 // Claims about whole runs, made as a user would make them. A generic function is only proved for
 // the types that something gives it, so these also prove the package for Text.
 import random { Rng }
+import ./src/counting
 import ./src/patterns { is_clean, matches }
-import ./unstutter { Grower, Pattern, Weighted, find_violations, first_violation, generate }
+import ./unstutter {
+  Counted, Grower, Pattern, Rounds, Weighted, find_violations, first_excess, first_violation,
+  generate, generate_in_rounds,
+}
 
 // Takes up to `count` symbols from a new Grower, and finishes with its tail, even if it got stuck.
 pub fn play(
@@ -47,6 +51,61 @@ pub fn play_all_at_once(
   sequence = generate(symbols, avoid, size, edit rng)
   proof clean_never_stutters(sequence, avoid)
   sequence
+}
+
+// The same as `play`, but in rounds.
+pub fn deal(
+  counts: [Counted<Text>],
+  avoid: [Pattern<Text>],
+  tail_size: Size,
+  start: [Text],
+  under_way: Size,
+  count: Size,
+  edit rng: Rng,
+) -> List<Text> fails unstutter.SetupError | unstutter.CarryOnError {
+  claim if succeeds { start.is_prefix_of(result) and never_stutters(result, avoid) }
+  claim if succeeds { has_exact_rounds(result, start.size - under_way, counts) }
+
+  var grower = Grower<Text>.in_rounds(counts, avoid, tail_size, start, under_way)
+  var played = copy start
+  spec rules = grower.rules
+  for _ in 0..count {
+    invariant played == grower.released() and grower.rules == rules and start.is_prefix_of(played)
+
+    symbol = grower.next(edit rng) catch _ { break }
+    played.push(symbol)
+  }
+
+  played.append(grower.tail())
+  proof clean_never_stutters(played, avoid)
+  proof allowed_is_exact(played, Rounds { counts, start: start.size - under_way })
+  played
+}
+
+pub fn deal_all_at_once(
+  counts: [Counted<Text>],
+  avoid: [Pattern<Text>],
+  size: Size,
+  edit rng: Rng,
+) -> List<Text> {
+  claim if succeeds {
+    result.size == size and never_stutters(result, avoid) and has_exact_rounds(result, 0, counts)
+  }
+
+  sequence = generate_in_rounds(counts, avoid, size, edit rng)
+  proof clean_never_stutters(sequence, avoid)
+  proof allowed_is_exact(sequence, Rounds { counts })
+  sequence
+}
+
+pub fn keeps_the_counts(sequence: [Text], counts: [Counted<Text>]) -> Bool {
+  claim if succeeds { result == has_exact_rounds(sequence, 0, counts) }
+
+  excess = first_excess(sequence, counts)
+  spec rounds = Rounds { counts }
+  proof if rounds.allow(sequence) { allowed_is_exact(sequence, rounds) }
+  proof if has_exact_rounds(sequence, 0, counts) { exact_is_allowed(sequence, rounds) }
+  excess is none
 }
 
 // Definitions that forbade too much would report false violations, and get a Grower stuck early.
@@ -97,6 +156,77 @@ spec fn is_heard(pattern: Pattern<Text>, block: [Text], rest: [Text]) -> Bool {
 
 spec fn counts(blocks: unstutter.Blocks, block: [Text]) -> Bool {
   blocks.shortest <= block.size <= blocks.longest
+}
+
+// This says what a coach counts on without using the definitions in src/rounds.stet. The first
+// round begins at the index `first`.
+spec fn has_exact_rounds(played: [Text], first: Int, wanted: [Counted<Text>]) -> Bool {
+  size = wanted.sum(entry => Int(entry.count))
+  size > 0 and first >= 0 and every from in first..played.size {
+    if (from - first) % size == 0 {
+      is_round(played[from..min(from + size, played.size)], size, wanted)
+    }
+  }
+}
+
+spec fn is_round(round: [Text], size: Int, wanted: [Counted<Text>]) -> Bool {
+  (every symbol in round { wanted.any(entry => entry.symbol == symbol) })
+    and every entry in wanted {
+      times = round.count(symbol => symbol == entry.symbol)
+      if round.size == size { times == entry.count } else { times <= entry.count }
+    }
+}
+
+proof fn allowed_is_exact(played: [Text], rounds: Rounds<Text>) {
+  require rounds.allow(played), rounds.size() > 0, counting.are_distinct(rounds.counts)
+  claim has_exact_rounds(played, rounds.start, rounds.counts)
+
+  size = rounds.size()
+  prove every from in rounds.start..played.size {
+    if (from - rounds.start) % size == 0 {
+      is_round(played[from..min(from + size, played.size)], size, rounds.counts)
+    }
+  } by {
+    end = min(from + size, played.size)
+    round = played[from..end]
+    prove rounds.start_of(from) == from
+    counting.quota_of_entries(rounds.counts)
+    prove every symbol in round { rounds.quota(symbol) > 0 } by {
+      counting.within_quota(rounds, played, from, end, symbol)
+      count_of_positive(round, symbol)
+    }
+
+    prove every entry in rounds.counts {
+      times = round.count(symbol => symbol == entry.symbol)
+      if round.size == size { times == entry.count } else { times <= entry.count }
+    } by {
+      counting.others_within_quota(rounds, played, from, end, entry.symbol)
+      counted_alike(round, entry.symbol)
+    }
+  }
+}
+
+proof fn exact_is_allowed(played: [Text], rounds: Rounds<Text>) {
+  require has_exact_rounds(played, rounds.start, rounds.counts),
+    counting.are_distinct(rounds.counts)
+  claim rounds.allow(played)
+
+  prove every at in rounds.start..played.size { not rounds.is_excess(played, at) } by {
+    from = rounds.start_of(at)
+    end = min(from + rounds.size(), played.size)
+    round = played[from..end]
+    prove (from - rounds.start) % rounds.size() == 0
+    prove is_round(round, rounds.size(), rounds.counts)
+    prove round[at - from] == played[at]
+    counting.quota_of_entries(rounds.counts)
+    counted_alike(round, played[at])
+    prove round.count_of(played[at]) <= rounds.quota(played[at])
+    prove round == played[from..at + 1] + played[at + 1..end]
+  }
+}
+
+proof fn counted_alike(round: [Text], wanted: Text) {
+  claim round.count(symbol => symbol == wanted) == round.count_of(wanted)
 }
 
 proof fn clean_never_stutters(played: [Text], avoid: [Pattern<Text>]) {
