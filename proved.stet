@@ -190,18 +190,13 @@ proof fn allowed_is_exact(played: [Text], rounds: Rounds<Text>) {
     end = min(from + size, played.size)
     round = played[from..end]
     prove rounds.start_of(from) == from
-    counting.quota_of_entries(rounds.counts)
-    prove every symbol in round { rounds.quota(symbol) > 0 } by {
-      counting.within_quota(rounds, played, from, end, symbol)
-      count_of_positive(round, symbol)
-    }
+    prove every symbol in round { rounds.quota(symbol) > 0 } by { count_of_positive(round, symbol) }
 
     prove every entry in rounds.counts {
       times = round.count(symbol => symbol == entry.symbol)
       if round.size == size { times == entry.count } else { times <= entry.count }
     } by {
       counting.others_within_quota(rounds, played, from, end, entry.symbol)
-      counted_alike(round, entry.symbol)
     }
   }
 }
@@ -215,13 +210,7 @@ proof fn exact_is_allowed(played: [Text], rounds: Rounds<Text>) {
     from = rounds.start_of(at)
     end = min(from + rounds.size(), played.size)
     round = played[from..end]
-    prove (from - rounds.start) % rounds.size() == 0
-    prove is_round(round, rounds.size(), rounds.counts)
-    prove round[at - from] == played[at]
-    counting.quota_of_entries(rounds.counts)
     counted_alike(round, played[at])
-    prove round.count_of(played[at]) <= rounds.quota(played[at])
-    prove round == played[from..at + 1] + played[at + 1..end]
   }
 }
 

@@ -75,7 +75,6 @@ proof fn has_codes<T: Key + Owned>(search: Search, rules: Rules<T>, alphabet: [T
   }
 
   if rules.allow(released, ending) {
-    prove spells(alphabet, codes, ending)
     valid_alike(search, rules, alphabet, search.released() + codes, released + ending)
   }
 }
@@ -91,8 +90,6 @@ proof fn numbering_keeps_counts<T: Key + Owned>(
   require is_alphabet(alphabet), counts.map(entry => entry.symbol).is_prefix_of(alphabet)
   require is_numbering_of(coded, counts)
   claim every code, symbol in alphabet { coded.quota(code) == quota_in(counts, symbol) }
-
-  counting.quota_of_codes(coded)
 }
 
 spec fn is_numbering_of<T: Key + Owned>(coded: Rounds<Code>, counts: [Counted<T>]) -> Bool {
@@ -114,7 +111,4 @@ proof fn plays_the_counted<T: Key + Owned>(alphabet: [T], counts: [Counted<T>], 
 
   claim every entry in rules.symbols { entry.weight == 0 or alphabet.has(entry.symbol) }
   claim every code, symbol in alphabet { rules.plays(symbol) == (code < played.size) }
-
-  prove every entry in counts { entry.count == 0 or played.has(entry) }
-  prove every code, entry in played { counts.has(entry) and alphabet[code] == entry.symbol }
 }

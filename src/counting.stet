@@ -9,19 +9,6 @@ pub proof fn same_round<T: Key + Owned>(rounds: Rounds<T>, at: Int, other: Int) 
   spec from = rounds.start_of(at)
   claim if from <= other < from + rounds.size() { rounds.start_of(other) == from }
   claim if other == from + rounds.size() { rounds.start_of(other) == other }
-  claim if other == from - 1 and other >= rounds.start {
-    rounds.start_of(other) == from - rounds.size()
-  }
-}
-
-pub proof fn allows_start<T: Key + Owned>(rounds: Rounds<T>, sequence: [T], ending: [T]) {
-  claim if rounds.allow(sequence + ending) { rounds.allow(sequence) }
-
-  prove every at in 0..sequence.size {
-    rounds.is_excess(sequence + ending, at) == rounds.is_excess(sequence, at)
-  } by {
-    prove (sequence + ending)[rounds.start_of(at)..at + 1] == sequence[rounds.start_of(at)..at + 1]
-  }
 }
 
 // A symbol may come next exactly when the round has some of it left.
@@ -33,13 +20,10 @@ pub proof fn one_more<T: Key + Owned>(rounds: Rounds<T>, sequence: [T], symbol: 
   longer = sequence + [symbol]
   prove every at in 0..sequence.size {
     rounds.is_excess(longer, at) == rounds.is_excess(sequence, at)
-  } by {
-    prove longer[rounds.start_of(at)..at + 1] == sequence[rounds.start_of(at)..at + 1]
   }
 
   from = rounds.start_of(sequence.size)
   prove longer[from..sequence.size + 1] == sequence[from..] + [symbol]
-  prove rounds.is_excess(longer, sequence.size) == (rounds.left_after(sequence, symbol) <= 0)
 }
 
 // No part of a round holds a symbol more often than its count.
@@ -61,8 +45,6 @@ pub proof fn within_quota<T: Key + Owned>(
   if end > from {
     within_quota(rounds, sequence, from, end - 1, symbol)
     same_round(rounds, from, end - 1)
-    prove not rounds.is_excess(sequence, end - 1)
-    prove sequence[from..end] == sequence[from..end - 1] + [sequence[end - 1]]
   }
 }
 
@@ -144,8 +126,4 @@ pub proof fn zeros_dont_matter<T: Key + Owned>(counts: [Counted<T>]) {
   claim are_distinct(played)
   claim played.sum(entry => Int(entry.count)) == counts.sum(entry => Int(entry.count))
   claim every symbol: T { quota_in(played, symbol) == quota_in(counts, symbol) }
-
-  prove are_distinct(played)
-  quota_of_entries(counts)
-  quota_of_entries(played)
 }

@@ -65,7 +65,6 @@ pub proof fn leads_nowhere(
   }
 
   from = rounds.start_of(codes.size)
-  counting.same_round(rounds, codes.size, from)
   if forbids_double(goal.patterns, code) {
     stays_crowded(codes, goal, rounds, from, min(goal.size, from + rounds.size()), code, was_last)
     if from + 2 * rounds.size() <= goal.size {
@@ -99,7 +98,6 @@ proof fn stays_crowded(
       if was_last and next == code {
         double_is_unclean(codes, code, goal.patterns)
       } else {
-        prove (codes + [next])[from..] == codes[from..] + [next]
         stays_crowded(codes + [next], goal, rounds, from, end, code, next == code)
       }
     }
@@ -114,9 +112,7 @@ proof fn no_more_others(rounds: Rounds<Code>, codes: [Code], from: Int, code: Co
   join = min(codes.size, from + rounds.size())
   counting.others_within_quota(rounds, codes, from, join, code)
   if join < codes.size {
-    counting.same_round(rounds, from, join)
     counting.others_within_quota(rounds, codes, join, codes.size, code)
-    prove codes[from..] == codes[from..join] + codes[join..]
   }
 }
 
@@ -126,5 +122,4 @@ proof fn double_is_unclean(codes: [Code], code: Code, patterns: [Pattern<Code>])
 
   longer = codes + [code]
   prove longer[longer.size - 2..longer.size] == [code, code]
-  prove longer[longer.size - 1..longer.size] == [code]
 }

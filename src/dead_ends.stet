@@ -1,6 +1,5 @@
 // What it means for a sequence to lead somewhere, for the proof that a search is only stuck when it
 // has to be. Nothing here runs.
-import ./counting
 import ./lottery { CodeSet, Lottery }
 import ./patterns { Code, Pattern, is_clean }
 import ./rounds { Rounds, keeps_counts }
@@ -66,7 +65,6 @@ pub proof fn clean_ending_reaches(codes: [Code], ending: [Code], goal: Goal) {
   spec is_long_enough = codes.size + ending.size >= goal.size
   claim if is_offered and is_long_enough and goal.allows(codes + ending) { can_reach(codes, goal) }
 
-  if goal.rounds is some(rounds) { counting.allows_start(rounds, codes, ending) }
   if ending.size > 0 { clean_ending_reaches(codes + [ending[0]], ending[1..], goal) }
 }
 

@@ -32,7 +32,6 @@ pub fn Deck.after(dealt: [Code], rounds: Rounds<Code>) -> Deck? {
   under_way = dealt[rounds.start..]
   if under_way.size > full.total() or find_excess(dealt, rounds) is not none { return none }
 
-  proof counting.quota_of_codes(rounds)
   proof counting.same_round(rounds, rounds.start, dealt.size)
   var left = rounds.counts.map(entry => entry.count)
   if under_way.size < full.total() {
@@ -42,8 +41,6 @@ pub fn Deck.after(dealt: [Code], rounds: Rounds<Code>) -> Deck? {
         left[other] == rounds.quota(other) - under_way[..at].count_of(other)
       }
 
-      proof counting.within_quota(rounds, dealt, rounds.start, rounds.start + at + 1, code)
-      prove dealt[rounds.start..rounds.start + at + 1] == under_way[..at] + [code]
       left[code] -= 1
     }
   }
@@ -72,8 +69,6 @@ pub fn Deck.take_back(edit self, code: Code) {
   spec earlier = @dealt[..@dealt.size - 1]
   spec from = @rounds.start_of(earlier.size)
   proof counting.same_round(@rounds, earlier.size, @dealt.size)
-  proof counting.same_round(@rounds, earlier.size, from)
-  proof counting.allows_start(@rounds, earlier, [code])
   prove @dealt == earlier + [code] and @dealt[from..] == earlier[from..] + [code]
   prove every other: Code {
     if @dealt.size == from + @rounds.size() {
@@ -84,7 +79,6 @@ pub fn Deck.take_back(edit self, code: Code) {
   }
 
   proof counting.within_quota(@rounds, @dealt, from, @dealt.size, code)
-  proof counting.quota_of_codes(@rounds)
 
   // If this round hasn't begun, the code was the last of the round before.
   if @left.total() == @full.total() { @left.clear() }
@@ -124,5 +118,4 @@ pub proof fn offers_what_fits(deck: Deck, code: Code) {
   }
 
   counting.one_more(deck.rounds, deck.dealt, code)
-  counting.quota_of_codes(deck.rounds)
 }

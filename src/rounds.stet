@@ -39,7 +39,6 @@ pub fn full_round(rounds: Rounds<Code>) -> Lottery {
   claim result.size() == rounds.counts.size and result.total() == rounds.size()
   claim every code in 0..result.size() { result.weight(code) == rounds.quota(code) }
 
-  proof counting.quota_of_codes(rounds)
   Lottery.new(rounds.counts.map(entry => entry.count))
 }
 

@@ -135,7 +135,6 @@ pub proof fn same_excesses<T: Key + Owned>(
     coded.is_excess(codes, at) == rounds.is_excess(symbols, at)
   } by {
     from = rounds.start_of(at)
-    prove coded.start_of(at) == from
     same_count(alphabet, codes[from..at + 1], symbols[from..at + 1], codes[at])
   }
 }
