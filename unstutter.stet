@@ -49,7 +49,11 @@ pub fn evenly<T: Copy + Owned>(symbols: [T]) -> List<Weighted<T>> {
 pub type Counted<T: Owned> = rounds.Counted<T>
 
 // A round begins with each symbol's count as its weight.
-fn as_weights<T: Copy + Owned>(counts: [Counted<T>]) -> List<Weighted<T>> {
+fn as_weights<T: Key + Copy + Owned>(counts: [Counted<T>]) -> List<Weighted<T>> {
+  claim result.size == counts.size and every at, entry in counts {
+    result[at].symbol == entry.symbol and result[at].weight == entry.count
+  }
+
   counts.map(entry => Weighted { symbol: entry.symbol, weight: entry.count })
 }
 
@@ -190,7 +194,6 @@ pub fn Grower.in_rounds(
   proof counting.zeros_dont_matter(counts)
   proof counting.quota_of_entries(counts)
   proof counting.quota_of_entries(played)
-  prove are_usable(as_weights(played))
   var codebook = codebook_for(as_weights(played))
   start = codebook.encode_all(after)
   coded = codebook.encode_patterns(avoid)
