@@ -36,6 +36,24 @@ test "a tail as long as a round keeps crowded rounds coming" {
   expect played.chunks(60).all(round => tally(round, counts.size) == counts)
 }
 
+type Count = u32 where it <= 12
+
+test "with a round's tail, only a symbol with over half of the round gets it stuck" (
+  counts: [Count; 4],
+  seed: Int,
+) {
+  listed = List.filled_by(4, at => u32(counts[at] + u32(Int(at == 0))))
+  size = listed.sum(count => Int(count))
+  var grower = Grower<Char>.in_rounds(letters(listed), no_doubles, tail_size: size)
+  var rng = random.new(seed), released = 0
+  while released < 5 * size {
+    _ = grower.next(edit rng) catch _ { break }
+    released += 1
+  }
+
+  expect (released == 5 * size) == listed.all(count => 2 * count <= size)
+}
+
 test "a round that has to begin and end with one symbol can't be followed by a whole one" {
   expect longest([51, 20, 15, 10, 5], no_doubles, 500, seed: each(0..3)).size == 101 + 100
 }
