@@ -1,5 +1,5 @@
 # unstutter
-A Stet package that grows sequences without repeated blocks, mirrored runs or rearranged echoes, for drills, playlists and stripes that shouldn't feel mechanical. You give it weighted symbols, patterns to avoid and random numbers. At a dead end it erases and regrows a short tail, and it releases each symbol as it leaves that tail. It can also locate patterns in a sequence that you already have.
+A Stet package that grows sequences without repeated blocks, mirrored runs or rearranged echoes, for drills, playlists and stripes that shouldn't feel mechanical. You give it symbols with weights or exact counts, patterns to avoid and random numbers. At a dead end it erases and regrows a short tail, and it releases each symbol as it leaves that tail. It can also locate patterns in a sequence that you already have.
 
 Add it to your project, where DIR is this folder:
 
@@ -42,6 +42,42 @@ fn main() {
 
 A symbol can be anything that can be a Map's key, such as a Text, a number or your own variant. demo/main.stet is a longer tour.
 
+## Rounds
+Weights are only odds. To say exactly what comes out, give each symbol a count. A round is as long as the counts add up to, and holds each symbol exactly its count. Rounds follow one another without end, and the patterns apply across their joins too.
+
+```stet
+import random
+import local/unstutter { Counted, Grower, Pattern, first_excess, generate_in_rounds, up_to }
+
+fn main() {
+  var rng = random.new(7)
+  moves: List<Counted<Text>> = [
+    Counted { symbol: "jab", count: 3 },
+    Counted { symbol: "hook", count: 2 },
+    Counted { symbol: "duck", count: 1 },
+  ]
+
+  no_doubles: List<Pattern<Text>> = [:repeat(up_to(1))]
+
+  // One round, which is six moves.
+  Console.print(generate_in_rounds(moves, no_doubles, 6, edit rng).join(" "))
+
+  // Round after round, with a tail as long as a round.
+  var drill = Grower<Text>.in_rounds(moves, no_doubles, tail_size: 6)
+  played = List.filled_by(14, _ => drill.next(edit rng))
+
+  // Carry on another day. The last 2 of those 14 began the third round.
+  var later = Grower<Text>.in_rounds(moves, no_doubles, tail_size: 6, after: played, under_way: 2)
+  rest = List.filled_by(4, _ => later.next(edit rng))
+  for round in (played + rest).chunks(6) { Console.print(round.join(" ")) }
+
+  // This prints 2, since a round only has one duck.
+  if first_excess<Text>(["duck", "jab", "duck"], moves) is some(at) { Console.print("{at}") }
+}
+```
+
+A count is a u32, and a symbol with 0 is never played. A try's odds are in proportion to what the round has left of each symbol that isn't ruled out, so with no patterns it's a fair shuffle. A rewrite may reach back into the round before. A tail or an exact length may end in a round that could never be finished, such as `hook duck` above. So if you'll carry on later, stop at the end of a round, or keep only what a Grower has released.
+
 ## Patterns
 | Pattern | Forbids | Such as |
 |-|-|-|
@@ -57,12 +93,15 @@ A symbol can be anything that can be a Map's key, such as a Text, a number or yo
 | Call | What it does |
 |-|-|
 | `Grower<T>.new(symbols, avoid, tail_size)` | Starts a sequence, or with `after: earlier` continues one. It fails with a `SetupError` if no weight is above 0, a symbol is listed twice, or `earlier` already has a violation. |
+| `Grower<T>.in_rounds(counts, avoid, tail_size)` | The same with counts. With `after: earlier, under_way: 2`, the last 2 of `earlier` are taken from the first round's counts, and those before them matter only to the patterns. `under_way` is 0 unless you give it. It also fails with a `CarryOnError`, which is `:too_few_symbols` if `earlier` is shorter than that, or `:does_not_fit` if those symbols don't fit in one round. |
 | `grower.next(edit rng)` | Grows the sequence until a symbol is released, and returns it, or fails with `Stuck`. |
 | `grower.step(number)` | Uses one random u64 to try or erase one symbol, and returns the symbol that it released, if any. It can fail with `Stuck` too. Use it for your own source of numbers, or to limit the work: you can stop after any step and carry on later. |
 | `grower.tail()` | Returns the revisable symbols. What was released plus these is always valid, so add them when you finish. |
 | `generate(symbols, avoid, size, edit rng)` | Returns exactly `size` symbols. If no such sequence exists, it fails with `Impossible`, which holds a longest one. |
+| `generate_in_rounds(counts, avoid, size, edit rng)` | The same with counts. `size` is in symbols, and may end partway through a round. |
 | `find_violations(sequence, avoid)` | Returns each violation's `start`, `end` and `pattern`, which is an index into `avoid`. They're in order of where they end. |
 | `first_violation(sequence, avoid)` | Returns the first of those, or none. |
+| `first_excess(sequence, counts)` | Returns the first index at which a symbol occurs more often than its round allows, or none. Rounds begin at index 0, and an unlisted symbol has a count of 0. It fails with a `SetupError` if no count is above 0, or a symbol is listed twice. |
 
 A weight is a u32, and sets the odds that a symbol is tried, among those not yet ruled out in that place. The patterns come first, so a heavy symbol often gets less than its share. The same random numbers give the same sequence.
 
@@ -81,29 +120,51 @@ These were measured with even weights and one seed:
 
 No tail helps if there are too few symbols: two can avoid repeats for only 3 places, and three can avoid rearrangements for only 7. A Grower forgets what no pattern can reach, in `after` too, so its memory depends on your longest pattern and its tail, and not on how long the sequence gets.
 
+### With counts
+A round's trouble comes at its end, when only the wrong symbols are left, and mending that may mean rewriting most of it.
+- **If only doubles are forbidden, make the tail as long as a round.** It then never gets stuck, unless one symbol has over half of the round, or you carry on from a round that can't be finished.
+- **With other patterns, start with a tail of 10 to 20.** If that gets stuck, a longer one helps where the counts are fairly even. Where one symbol has much of the round, it mostly turns getting stuck into a very long search. So ease the patterns, or make the round shorter, as with 4, 2, 1 in place of 40, 20, 10, or call `step` with a limit.
+
+| Counts | Avoiding | Tail | Releasing a million |
+|-|-|-:|-|
+| 24, 12, 8, 6, 5, 5 | `:repeat(up_to(1))` | 20 | stuck after 39 |
+| 24, 12, 8, 6, 5, 5 | `:repeat(up_to(1))` | 60 | 0.15 s |
+| 24, 12, 8, 6, 5, 5 | `:repeat(up_to(3))` | 20 | stuck after 217 |
+| 24, 12, 8, 6, 5, 5 | `:repeat(up_to(3))` | 60 | only 33,359 after 100 million steps |
+| six of 10 | `:repeat(up_to(3))` | 12 | stuck after 171,287 |
+| six of 10 | `:repeat(up_to(3))` | 60 | 0.06 s |
+| 3, 2, 2, 1 | `:repeat(up_to(8))` | 12 | 0.1 s |
+
+Memory doesn't depend on the size of a count, or on how many rounds have been played.
+
 ## What can be slow
+- **Uneven counts, with patterns other than doubles.** The search looks ahead for just one kind of dead end, which is too few other symbols to keep apart one that can't be doubled. Any other is found by trying the rest of the round in every order. With counts of 24, 12, 8, 6, 5, 5 and `:mirror(up_to(1))`, 100 million steps didn't fill a tail of 60.
+- **Very long rounds.** With only doubles forbidden, a round of up to 1,000 took at most 0.04 s, even if it was impossible. If one symbol has half of it, the time grows with the square of its length: 0.9 s for 10,000, and 21 s for 50,000. A step also takes longer the more symbols have a count, so shuffling 100,000 different ones took 0.7 s.
 - **Patterns that let a sequence run a long way into a dead end.** The search tries every variation of that run before it backs out, and for `generate` the whole sequence is the tail. With 40 symbols and phrases that only let them rise, `generate` took 20 s to find 20 of them, and hadn't found 25 after a minute. With 2 symbols and `:rearrangement(between(8, 32))`, it took 14 s to show that 62 is the longest. To limit the work, call `step` on a Grower whose tail is the size that you want, until `tail()` is that long.
 - **Long blocks in a sequence that loops.** `find_violations` reports every overlapping instance, and compares each in full. A loop of 12 symbols that runs for 10,000 has 2 million rearrangements, which took 23 s to list. With `up_to(32)` it took under 0.1 s.
 
 ## What's proved
-These are proved of the calls above, for all symbols, patterns, weights, starts and random numbers:
-- After every step, what was released plus the tail has no forbidden pattern, even across the join with `after`. Every symbol that was grown is one of yours, with a weight above 0.
+These are proved of the calls above, for all symbols, patterns, weights, counts, starts and random numbers:
+- After every step, what was released plus the tail has no forbidden pattern, even across the join with `after`. Every symbol that was grown is one of yours, with a weight or a count above 0.
+- With counts, every finished round in what was released plus the tail has exactly your counts, and an unfinished one never goes over them. That includes the symbols that you said were under way. Below, a valid sequence or rewrite is one that keeps the counts too.
 - A released symbol is never taken back. `step` and `next` release exactly the symbol that they return, and only when the tail is full. The tail is never longer than you asked for.
 - The sequence never shrinks, and a step only changes it in order to grow it by one.
-- It says that it's stuck only if no way of rewriting the tail makes the sequence longer. A `step` that says so changes nothing. A `next` that says so releases nothing, and leaves the same tail or a longer one.
+- It says that it's stuck only if no valid rewrite of the tail makes the sequence longer. A `step` that says so changes nothing. A `next` that says so releases nothing, and leaves the same tail or a longer one.
 - Every call comes to an end, and so does calling `step` until the sequence grows or is stuck. So `next` returns a symbol exactly when one can be played with a full tail after it. The proof doesn't say that this is quick.
-- `generate` returns a sequence of your size, from your symbols and with no forbidden pattern, whenever there is one. Otherwise `Impossible` holds a valid sequence, and none is longer.
-- `Grower.new` and `generate` give a `SetupError` only for the reasons above, and always for those. The reason that they give is true.
+- `generate` and `generate_in_rounds` return a valid sequence of your size, from your symbols, whenever there is one. Otherwise `Impossible` holds a valid sequence, and none is longer.
+- A call gives a `SetupError` or a `CarryOnError` only for the reasons above, and always for those. The reason that it gives is true.
 - `find_violations` reports every violation once, in order, and nothing else. `first_violation` returns the first of those.
+- `first_excess` returns the first index that goes over its count, and none exactly when there isn't one.
 - A Grower keeps no more of the released symbols than twice the longest stretch that a pattern can span, plus the tail's size.
 - None of these calls panics, short of running out of memory, or overflowing a sum with over 2^31 symbols or a block of over 2^38. Those two sums are checked at run time, as are the block lengths and times in your patterns.
 
-The patterns are defined in src/patterns.stet, and the other terms at the end of unstutter.stet. proved.stet words the patterns a second way. For Text, it proves that both wordings forbid exactly the same sequences, and that a whole run has none of the patterns.
+The patterns are defined in src/patterns.stet, rounds in src/rounds.stet, and the other terms at the end of unstutter.stet. proved.stet words the patterns and the rounds a second way. For Text, it proves that both wordings forbid exactly the same sequences, and that a whole run has none of the patterns, and has exact rounds.
 
 The prover checks generic code one type at a time. All of this is proved with Int and with Text as the symbol type. Other types run the same code, and the tests use Char and a variant. To have it proved for yours, put a claim on a function of your own that makes the calls, as proved.stet does.
 
 These are only tested:
-- The odds. Each step is compared with a plain grower that draws from a bag (tests/model.tests), including after symbols are ruled out and the tail is regrown.
+- The odds. Each step is compared with a plain grower that draws from a bag (tests/model.tests), including after symbols are ruled out and the tail is regrown. With counts and a forbidden double, the real one skips some dead ends, so the two are compared each time that the sequence grows.
+- The speed of rounds (test/playlists.stet), that their memory stays flat, and that a tail of one round is enough when only doubles are forbidden.
 - That a seed repeats its sequence, and that `next` and `generate` take one number for each step.
 - That forgetting symbols really frees their memory, and that the limit on what's kept doesn't overestimate a pattern's span.
 - The examples in the table of patterns, and the helpers `evenly`, `up_to` and `between`.

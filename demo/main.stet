@@ -1,6 +1,8 @@
-// A tour of the package: a drill, some stripes, a playlist to check, and a dead end.
+// A tour of the package: a drill, some stripes, a playlist to check, a dead end, and rounds.
 import random { Rng }
-import unstutter { Grower, Pattern, Weighted, between, evenly, find_violations, generate, up_to }
+import unstutter {
+  Counted, Grower, Pattern, Weighted, between, evenly, find_violations, generate, up_to,
+}
 
 // A Grower gives one symbol at a time, for as long as you like.
 fn call_a_drill(edit rng: Rng) {
@@ -59,10 +61,26 @@ fn run_out_of_steps(edit rng: Rng) {
   Console.print("Stuck after: {steps.join(" ")}")
 }
 
+// With counts in place of weights, every round has exactly three jabs, two hooks and a duck.
+fn call_rounds(edit rng: Rng) {
+  moves: List<Counted<Text>> = [
+    Counted { symbol: "jab", count: 3 },
+    Counted { symbol: "hook", count: 2 },
+    Counted { symbol: "duck", count: 1 },
+  ]
+
+  var drill = Grower<Text>.in_rounds(moves, [:repeat(up_to(1))], tail_size: 6)
+  for round in 1..=2 {
+    calls = List.filled_by(6, _ => drill.next(edit rng))
+    Console.print("Round {round}: {calls.join(" ")}")
+  }
+}
+
 fn main() {
   var rng = random.new(7)
   call_a_drill(edit rng)
   paint_stripes(edit rng)
   check_a_playlist()
   run_out_of_steps(edit rng)
+  call_rounds(edit rng)
 }

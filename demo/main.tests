@@ -10,5 +10,7 @@ test "the demo prints its tour" {
     "Stripes: ▒▒██░░▒▒░░▓▓░░██▒▒░░▓▓▒▒░░▒▒██░░▒▒░░▓▓░░██▒▒░░▓▓▒▒██░░▓▓░░▒▒▓▓▒▒",
     "Echo from track 2: jazz folk rock folk jazz rock",
     "Stuck after: left right left",
+    "Round 1: jab duck jab hook jab hook",
+    "Round 2: jab hook jab duck hook jab",
   ]
 }
