@@ -9,9 +9,11 @@ None.
 3. I'm told that it's stuck exactly when no way of rewriting the tail makes the sequence longer and keeps my patterns and any counts. A search always ends, one way or the other.
 4. Getting stuck costs me nothing: the valid sequence so far is still there, tail and all.
 5. When I check a sequence for patterns, every violation is reported, and nothing else is. When I check it against counts, I get the first index that goes over, or none.
-6. Only my symbols are played, at the odds that I gave, and the same random numbers give the same sequence. With counts, the odds are what the round has left of each symbol.
+6. Only my symbols are played, at the odds that I gave, and the same random numbers and picks give the same sequence. With counts, the odds are what the round has left of each symbol.
 7. When I ask for an exact length, I get it if any valid sequence is that long, and otherwise I get a longest one.
-8. Every finished round has exactly my counts, and an unfinished one never goes over them, whatever was erased on the way.
+8. Every finished round has exactly my counts, and an unfinished one never goes over them, whatever was erased or picked on the way.
+9. A pick that's accepted releases exactly the symbol that I pointed at, once, and nothing else.
+10. A pick that's refused changes nothing: the same numbers then give the same sequence as if I had never asked.
 
 ## Other rules
 - A mirror may have a symbol in its middle, so both `a b b a` and `a b c b a` are mirrors, with a block of 2.
@@ -23,10 +25,14 @@ None.
 - A pattern that's listed twice has its violations reported twice, once for each index.
 - The step that releases a symbol may also rewrite the tail, so that symbol needn't be the one that `tail()` last showed first.
 - `next` and `generate` take one number from the generator for each step, even a step that erases.
-- A step's number, modulo the total weight of the symbols that are left, picks among them in the order that they were listed. With counts, a symbol's weight is what its round has left of it.
+- A step's number, modulo the total weight of the symbols that are left, chooses among them in the order that they were listed. With counts, a symbol's weight is what its round has left of it.
 - An erased symbol goes back to its own round, even if the next round had begun.
 - A symbol is only ruled out early if it can't lead to a longer sequence. So a sequence may end with the start of a round that could never be finished.
 - When I carry on, the symbols before the round under way matter only to the patterns. If those of the round under way make a whole round, a new one begins.
 - If several things are wrong when I carry on in rounds, I'm told of the counts first, then of a pattern in the earlier sequence, and then of the round under way.
 - Memory doesn't grow with the size of a count, or with the rounds played.
 - If only the same symbol twice in a row is forbidden, one round of up to 1,000 symbols takes under a second, whatever the counts, and even if it's impossible.
+- I can pick a symbol by its index in the tail as I would read it, at any time between calls. It takes no random number. The others stay in their order, and the tail fills up again before a step releases anything more.
+- A pick is refused exactly when the tail has no such index, or when what was released, then the picked symbol, and then the rest of the tail would have a pattern or go over a count. If several of those apply, I'm told of the first.
+- A pick is accepted even if I'll get stuck because of it, and no pick frees a Grower that's stuck.
+- After a pick that's accepted, the search starts again from the end of the tail, with nothing ruled out. So a Grower that was stuck may take some steps to say so again.
