@@ -86,6 +86,35 @@ pub fn Deck.take_back(edit self, code: Code) {
   @dealt = proof_only(@dealt[..@dealt.size - 1])
 }
 
+// Returns a copy that has dealt `codes` in place of `erased`, which are the last that were dealt,
+// or none if that goes over a count.
+pub fn Deck.redealt(self, erased: [Code], codes: [Code]) -> Deck? {
+  spec kept = @dealt.size - erased.size
+
+  proved require kept >= @rounds.start and @dealt[kept..] == erased
+  proved require every code in codes { code < @rounds.counts.size }
+  claim (result is not none) == @rounds.allow(@dealt[..kept] + codes)
+  claim if result is some(deck) {
+    deck.dealt == @dealt[..kept] + codes and deck.rounds == @rounds
+  }
+
+  var deck = copy self
+  for at, code in reverse erased {
+    invariant deck.dealt == @dealt[..kept + at] and deck.rounds == @rounds
+
+    deck.take_back(code)
+  }
+
+  for at, code in codes {
+    invariant deck.dealt == @dealt[..kept] + codes[..at] and deck.rounds == @rounds
+
+    if deck.left.weight(code) == 0 { return none }
+    deck.deal(code)
+  }
+
+  deck
+}
+
 // Looks for a code that would have to come twice in a row if `wanted` more were dealt after `last`,
 // because there are too few others to keep it apart.
 pub fn Deck.crowded_code(self, wanted: Size, last: Code?) -> Code? {

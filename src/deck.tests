@@ -39,3 +39,13 @@ test "the largest counts don't overflow" {
   deck.take_back(1)
   expect deck.counts_left() == [Int(most), most, 1]
 }
+
+test "codes can be dealt again in another order, if each round keeps its counts" {
+  var deck = new_deck([2, 0, 1])
+  for code in [0, 0, 2, 0] { deck.deal(code) }
+  expect deck.redealt([0, 2, 0], [0, 0, 2]) is none
+  expect deck.redealt([0], [1]) is none
+
+  redealt = deck.redealt([0, 2, 0], [2, 0, 2]) else panic("both rounds keep their counts")
+  expect redealt.counts_left() == [2, 0, 0] and deck.counts_left() == [1, 0, 1]
+}

@@ -74,6 +74,24 @@ pub fn Draft.pop(edit self) -> Code? {
   @window.pop()
 }
 
+// Returns a copy that has these codes in place of the open ones, or none if that has a pattern.
+pub fn Draft.rewritten(self, codes: [Code]) -> Draft? {
+  claim (result is not none) == is_clean(@released() + codes, @patterns)
+  claim if result is some(draft) {
+    draft.released() == @released() and draft.open() == codes and draft.patterns == @patterns
+  }
+
+  var draft = Draft { ..self, window: @window[..@floor] }
+  for at, code in codes {
+    invariant draft.released() == @released() and draft.open() == codes[..at]
+    invariant draft.patterns == @patterns
+
+    if not draft.try_push(code) { return none }
+  }
+
+  draft
+}
+
 // Makes the first open code final.
 pub fn Draft.release(edit self) {
   require @open().size > 0

@@ -32,3 +32,13 @@ test "it forgets old codes, but none that a pattern can reach" {
 
   expect not draft.try_push(instance[instance.size - 1])
 }
+
+test "a rewrite replaces the open codes, and is checked against the released ones too" {
+  var draft = Draft.new([:phrase([1, 2])], released: [1])
+  expect draft.try_push(3) and draft.try_push(2)
+  expect draft.rewritten([2, 3]) is none
+  expect draft.rewritten([3, 1, 2, 3]) is none
+
+  rewritten = draft.rewritten([4, 2, 1]) else panic("no 2 follows a 1")
+  expect rewritten.open() == [4, 2, 1] and draft.open() == [3, 2]
+}
