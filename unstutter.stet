@@ -24,6 +24,7 @@ pub type Blocks = patterns.Blocks
 pub type BlockSize = patterns.BlockSize
 pub type Times = patterns.Times
 pub type Stuck = search.Stuck
+pub type PickError = search.PickError
 pub type Violation = violations.Violation
 
 // Blocks of 1 to `longest` symbols.
@@ -315,6 +316,13 @@ pub fn Grower.step(edit self, number: u64) -> T? fails Stuck {
   code = @search.step(number)
   proof keeps_rules(@search, @rules, @codebook.alphabet())
   @symbols[try code]
+}
+
+// Releases the symbol at this index of `tail()` at once, and returns it. The others stay in their
+// order. It's refused if that would make a pattern or go over a count, and then nothing changes.
+pub fn Grower.pick(edit self, index: Int) -> T fails PickError {
+  code = @search.pick(index)
+  @symbols[code]
 }
 
 // The symbols that follow those released. They always make a valid ending, even when it's stuck.

@@ -2,7 +2,8 @@
 //
 // The draft is the path that the search is on, and gets shorter when it backs up. The tail is the
 // longest path so far, and is only replaced by a longer one. So the caller never sees the sequence
-// shrink, and there's nothing to undo when the search is stuck or left unfinished.
+// shrink, and there's nothing to undo when the search is stuck or left unfinished. A pick reorders
+// the tail, and the search then starts again from its end.
 import ./crowding
 import ./dead_ends { Goal, are_dead_ends, can_reach }
 import ./deck { Deck, offers_what_fits }
@@ -18,6 +19,25 @@ pub data Stuck {}
 pub Stuck is Shown {
   fn text(self) -> LogLine {
     "stuck: no way of rewriting the tail makes the sequence longer"
+  }
+}
+
+// Why a symbol of the tail can't be played now.
+pub type PickError =
+  // The tail doesn't have that index.
+  | no_such_index
+  // Moving the symbol to the front would make a pattern, there or where it was taken from.
+  | makes_pattern
+  // Moving the symbol to the front would take a round over its counts.
+  | breaks_counts
+
+pub PickError is Shown {
+  fn text(self) -> LogLine {
+    match self {
+      :no_such_index => "the tail has no symbol at that index"
+      :makes_pattern => "playing that symbol now would make a forbidden pattern"
+      :breaks_counts => "playing that symbol now would take a round over its counts"
+    }
   }
 }
 
@@ -135,7 +155,31 @@ pub fn Search.step(edit self, number: u64) -> Code? fails Stuck {
   @tail.pop_front()
 }
 
-// Picks a code to try next, or returns none if the draft leads nowhere.
+// Releases the code at this index of the tail, ahead of those before it.
+pub fn Search.pick(edit self, index: Int) -> Code fails PickError {
+  if not (0 <= index < @tail.size) { fail :no_such_index }
+
+  var codes = @tail.into_list()
+  picked = codes.remove(index)
+  codes.insert(0, picked)
+
+  // The new order is tried on copies, so that a refusal leaves the search just where it was.
+  var draft = @draft.rewritten(codes) else fail :makes_pattern
+  if edit @deck is some(deck) {
+    deck = deck.redealt(@draft.open(), codes) else fail :breaks_counts
+  }
+
+  draft.release()
+  @draft = draft
+  @tail.remove(index)
+  @shared = @tail.size
+
+  // What led nowhere in the old order may lead somewhere in this one.
+  @ruled_out = Deque.of(List.filled(@tail.size + 1, CodeSet.new()))
+  picked
+}
+
+// Chooses a code to try next, or returns none if the draft leads nowhere.
 fn Search.draw(self, number: u64) -> Code? {
   claim if result is some(code) {
     @lottery.offers(code)
