@@ -1,6 +1,6 @@
 // A slow, plain version of the package, written from the spec's words. It calls none of the
 // package's code.
-import unstutter { Blocks, Counted, Pattern, Violation, Weighted }
+import unstutter { Blocks, Counted, Pattern, PickError, Violation, Weighted }
 
 // With so few symbols and such short blocks, generated sequences are full of patterns.
 pub type Note = a | b | c | d
@@ -176,4 +176,21 @@ pub fn PlainGrower.advance(edit self, number: u64, until_longer: Bool) -> Note? 
     released = @step(number)
     if not until_longer or released is not none or @tail.size > size { return released }
   }
+}
+
+// Plays a note of the tail now, if the whole sequence is then still valid.
+pub fn PlainGrower.pick(edit self, index: Int) -> Note {
+  note = @tail.get(index) else fail PickError.no_such_index
+  others = @tail[..index] + @tail[index + 1..]
+  sequence = @released + [note] + others
+  if not violations(sequence, @avoid).is_empty() { fail PickError.makes_pattern }
+  if @rounds_start is some(from) and bag_after(sequence[from..], as_counts(@symbols)) is none {
+    fail PickError.breaks_counts
+  }
+
+  @released.push(note)
+  @tail = others
+  @attempt = sequence
+  @dead_ends.clear()
+  note
 }

@@ -1,7 +1,8 @@
 import random
-import unstutter { Grower, Pattern, PickError, Stuck, evenly, up_to }
+import unstutter { Grower, Pattern, PickError, Stuck, Weighted, evenly, up_to }
 import ./excess { letters }
-import ./rounds { no_doubles }
+import ./model { Note, PlainGrower, Rule, Small, TailSize }
+import ./rounds { advance, no_doubles }
 
 // Takes a step for each number, none of which may release anything.
 fn grown(take grower: Grower<Char>, numbers: [u64]) -> Grower<Char> {
@@ -111,4 +112,127 @@ test "a pick is accepted even if it leads to getting stuck" {
   var rng = random.new(1)
   expect grower.next(edit rng) fails Stuck {}
   expect up_next(grower) == "a"
+}
+
+// Gives both growers the same steps and picks, and carries on when they're stuck. Returns the
+// reasons for the picks that were refused. `until_longer` is as in rounds.tests.
+fn check_picks(
+  take grower: Grower<Note>,
+  take plain: PlainGrower,
+  until_longer: Bool,
+  seed: Int,
+) -> Set<PickError> {
+  var rng = random.new(seed), refusals = Set<PickError>()
+  for _ in 0..80 {
+    expect grower.tail() == plain.tail
+    if rng.below(4) == 0 {
+      index = rng.below(plain.tail.size + 2) - 1
+      expected = plain.pick(index) catch reason {
+        expect grower.pick(index) fails reason
+        refusals.add(reason)
+        continue
+      }
+
+      expect grower.pick(index) == expected
+    } else {
+      number = rng.next()
+      expected = plain.advance(number, until_longer) catch _ {
+        expect advance(edit grower, number, until_longer) fails Stuck {}
+        continue
+      }
+
+      expect advance(edit grower, number, until_longer) == expected
+    }
+  }
+
+  expect grower.tail() == plain.tail
+  refusals
+}
+
+test "with weights, steps and picks do what they would to a plain grower" (
+  entries: List<(Note, Small)>,
+  rules: List<Rule>,
+  notes: List<Note>,
+  tail_size: TailSize,
+  seed: Int,
+) {
+  symbols = model.playable(entries)
+  avoid = rules.first_items(3).map(rule => rule.pattern())
+  start = model.without_violations(notes.first_items(12), avoid)
+  grower = Grower<Note>.new(symbols, avoid, tail_size, start)
+  _ = check_picks(grower, PlainGrower.new(symbols, avoid, tail_size, start), false, seed)
+}
+
+fn check_picks_in_rounds(
+  symbols: [Weighted<Note>],
+  avoid: [Pattern<Note>],
+  tail_size: Size,
+  start: [Note],
+  under_way: Size,
+  seed: Int,
+) -> Set<PickError> {
+  grower = Grower<Note>.in_rounds(model.as_counts(symbols), avoid, tail_size, start, under_way)
+  plain = PlainGrower.new(symbols, avoid, tail_size, start, rounds_start: start.size - under_way)
+  may_skip =
+    symbols.any(entry => not model.violations([entry.symbol, entry.symbol], avoid).is_empty())
+  check_picks(grower, plain, may_skip, seed)
+}
+
+test "with counts, steps and picks do what they would to a plain grower" (
+  entries: List<(Note, Small)>,
+  rules: List<Rule>,
+  notes: List<Note>,
+  tail_size: TailSize,
+  seed: Int,
+) {
+  avoid = rules.first_items(3).map(rule => rule.pattern())
+  start = model.without_violations(notes.first_items(12), avoid)
+  _ = check_picks_in_rounds(model.playable(entries), avoid, tail_size, start, 0, seed)
+}
+
+// These searches often back up, so many picks come while the tail is being rewritten.
+test "picks keep the rules where the tail is often rewritten, and spans several rounds" {
+  symbols = model.playable([(:a, 1), (:b, 1), (:c, 1)])
+  patterns: List<List<Pattern<Note>>> = [
+    [:repeat(up_to(4))],
+    [:repeat(unstutter.between(2, 4)), :phrase([:a, :b, :a])],
+  ]
+
+  avoid = patterns[each(0..2)]
+  tail_size = each(4, 9)
+  var refusals = Set<PickError>()
+  for seed in 0..20 {
+    refusals.add_all(check_picks_in_rounds(symbols, avoid, tail_size, [:b, :a], seed % 3, seed))
+    grower = Grower<Note>.new(symbols, avoid, tail_size)
+    _ = check_picks(grower, PlainGrower.new(symbols, avoid, tail_size, []), false, seed)
+  }
+
+  expect refusals == Set.of(PickError.all)
+}
+
+test "refused picks change nothing, even in the middle of a search" {
+  symbols = model.playable([(:a, 2), (:b, 2), (:c, 2)])
+  avoid: List<Pattern<Note>> = [:repeat(up_to(6))]
+  var unasked = if each(false, true) {
+    Grower<Note>.in_rounds(model.as_counts(symbols), avoid, tail_size: 10)
+  } else {
+    Grower<Note>.new(symbols, avoid, tail_size: 10)
+  }
+
+  var asked = copy unasked, rng = random.new(each(0..4))
+  for _ in 0..300 {
+    for index in -1..=10 {
+      var trial = copy asked
+      _ = trial.pick(index) catch _ { asked = trial }
+    }
+
+    number = rng.next()
+    expected = unasked.step(number) catch _ {
+      expect asked.step(number) fails Stuck {}
+      continue
+    }
+
+    expect asked.step(number) == expected
+    expect asked.tail() == unasked.tail()
+  }
 }

@@ -74,7 +74,7 @@ test "counts are refused as weights are" {
   expect generate_in_rounds(twice, [], size, edit rng) fails SetupError.duplicate_symbol(1)
 }
 
-fn advance(edit grower: Grower<Note>, number: u64, until_longer: Bool) -> Note? {
+pub fn advance(edit grower: Grower<Note>, number: u64, until_longer: Bool) -> Note? {
   size = grower.tail().size
   loop {
     released = grower.step(number)
