@@ -13,7 +13,7 @@ import ./src/endings { block_too_long }
 import ./src/lottery { Lottery, too_many_symbols }
 import ./src/patterns { Code, is_clean }
 import ./src/rounds { find_excess, full_round, is_numbered, keeps_counts, quota_in }
-import ./src/search { Search }
+import ./src/search { Search, moved_to_front }
 import ./src/spelling { decoded, is_alphabet, spells, spells_patterns }
 import ./src/violations
 
@@ -321,7 +321,39 @@ pub fn Grower.step(edit self, number: u64) -> T? fails Stuck {
 // Releases the symbol at this index of `tail()` at once, and returns it. The others stay in their
 // order. It's refused if that would make a pattern or go over a count, and then nothing changes.
 pub fn Grower.pick(edit self, index: Int) -> T fails PickError {
+  spec before = (old self).released()
+  spec tail = (old self).revisable()
+  spec reordered = moved_to_front(tail, index)
+
+  // It releases the symbol that was pointed at and nothing else, or it changes nothing.
+  claim if succeeds {
+    result == tail[index]
+      and @released() == before + [result]
+      and @revisable() == tail[..index] + tail[index + 1..]
+  }
+
+  claim if fails { identical(self, old self) }
+  claim @rules == old @rules
+
+  // It's only refused if it has to be, and gives the first reason that applies.
+  claim (fails :no_such_index) == not (0 <= index < tail.size)
+  claim if 0 <= index < tail.size {
+    succeeds == @rules.allow(before, reordered)
+      and (fails :makes_pattern) == not is_clean(before + reordered, @rules.avoid)
+  }
+
+  claim if fails :breaks_counts { not keeps_counts(before + reordered, @rules.rounds) }
+
+  // It can't free a Grower that's stuck, unless that's only because no list is longer than its
+  // tail.
+  claim if (old self).is_stuck() and tail.size < 1 << 48 { @is_stuck() }
+  claim terminates
+  claim never panics except [block_too_long]
+
+  proof reordered_alike(@search, @rules, @codebook.alphabet(), index)
   code = @search.pick(index)
+  proof keeps_rules(@search, @rules, @codebook.alphabet())
+  proof stays_stuck(@rules, before, tail[index], tail.size)
   @symbols[code]
 }
 

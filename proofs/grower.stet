@@ -45,6 +45,59 @@ proof fn valid_alike<T: Key + Owned>(
   }
 }
 
+// A pick leaves the codes valid exactly when it leaves the symbols valid.
+proof fn reordered_alike<T: Key + Owned>(
+  search: Search,
+  rules: Rules<T>,
+  alphabet: [T],
+  index: Int,
+) {
+  require follows(search, rules, alphabet)
+
+  spec codes = search.released() + moved_to_front(search.tail.items(), index)
+  spec tail = decoded(alphabet, search.tail.items())
+  spec symbols = decoded(alphabet, search.released()) + moved_to_front(tail, index)
+  claim is_clean(codes, search.draft.patterns) == is_clean(symbols, rules.avoid)
+  claim keeps_counts(codes, search.rounds()) == keeps_counts(symbols, rules.rounds)
+
+  valid_alike(search, rules, alphabet, codes, symbols)
+}
+
+// Any way on after a picked symbol was also a way of rewriting the tail that it came from.
+proof fn stays_stuck<T: Key + Owned>(rules: Rules<T>, released: [T], picked: T, tail_size: Int) {
+  require rules.plays(picked), tail_size > 0
+
+  spec was_stuck = every ending: List<T> {
+    ending.size <= tail_size or not rules.allow(released, ending)
+  }
+
+  claim if was_stuck and tail_size < 1 << 48 {
+    every ending: List<T> {
+      ending.size < tail_size or not rules.allow(released + [picked], ending)
+    }
+  }
+
+  if was_stuck and tail_size < 1 << 48 {
+    prove every ending: List<T> {
+      ending.size < tail_size or not rules.allow(released + [picked], ending)
+    } by {
+      if ending.size >= tail_size {
+        rewrite = [picked] + ending[..tail_size]
+        prove not rules.allow(released, rewrite)
+        start_is_valid(rules, released + rewrite, released + [picked] + ending)
+      }
+    }
+  }
+}
+
+proof fn start_is_valid<T: Key + Owned>(rules: Rules<T>, start: [T], sequence: [T]) {
+  require start.is_prefix_of(sequence)
+  claim if is_clean(sequence, rules.avoid) { is_clean(start, rules.avoid) }
+  claim if keeps_counts(sequence, rules.rounds) { keeps_counts(start, rules.rounds) }
+
+  if rules.rounds is some(dealing) { counting.start_is_allowed(dealing, start, sequence) }
+}
+
 proof fn stuck_alike<T: Key + Owned>(search: Search, rules: Rules<T>, alphabet: [T]) {
   require follows(search, rules, alphabet)
 

@@ -108,6 +108,8 @@ pub fn Deck.redealt(self, erased: [Code], codes: [Code]) -> Deck? {
   for at, code in codes {
     invariant deck.dealt == @dealt[..kept] + codes[..at] and deck.rounds == @rounds
 
+    proof offers_what_fits(deck, code)
+    proof counting.start_is_allowed(@rounds, deck.dealt + [code], @dealt[..kept] + codes)
     if deck.left.weight(code) == 0 { return none }
     deck.deal(code)
   }

@@ -157,6 +157,23 @@ pub fn Search.step(edit self, number: u64) -> Code? fails Stuck {
 
 // Releases the code at this index of the tail, ahead of those before it.
 pub fn Search.pick(edit self, index: Int) -> Code fails PickError {
+  spec before = (old self).tail.items()
+  spec reordered = (old self).released() + moved_to_front(before, index)
+  claim (fails :no_such_index) == not (0 <= index < before.size)
+  claim if 0 <= index < before.size {
+    (fails :makes_pattern) == not is_clean(reordered, @draft.patterns)
+      and succeeds == (is_clean(reordered, @draft.patterns) and keeps_counts(reordered, @rounds()))
+  }
+
+  claim if succeeds {
+    result == before[index]
+      and @released() == (old self).released() + [result]
+      and @tail.items() == before[..index] + before[index + 1..]
+  }
+
+  claim if fails { identical(self, old self) }
+  claim @has_settings_of(old self)
+
   if not (0 <= index < @tail.size) { fail :no_such_index }
 
   var codes = @tail.into_list()
@@ -254,6 +271,11 @@ pub spec fn Search.is_continuation(self, codes: [Code]) -> Bool {
     and is_clean(@released() + codes, @draft.patterns)
     and keeps_counts(@released() + codes, @rounds())
     and every code in codes { @lottery.offers(code) }
+}
+
+// The same items, with the one at this index first. They're left alone if there's no such index.
+pub spec fn moved_to_front<T: Key + Owned>(items: [T], index: Int) -> [T] {
+  if 0 <= index < items.size { [items[index]] + items[..index] + items[index + 1..] } else { items }
 }
 
 pub spec fn Search.released(self) -> [Code] { @draft.released() }
