@@ -98,6 +98,74 @@ pub fn deal_all_at_once(
   sequence
 }
 
+// A listener may tap any index at any time. None stands for waiting for the next symbol.
+pub fn play_with_taps(
+  symbols: [Weighted<Text>],
+  avoid: [Pattern<Text>],
+  tail_size: Size,
+  start: [Text],
+  taps: [Int?],
+  edit rng: Rng,
+) -> List<Text> fails unstutter.SetupError {
+  claim if succeeds { start.is_prefix_of(result) and never_stutters(result, avoid) }
+
+  played = follow_taps(Grower<Text>.new(symbols, avoid, tail_size, start), start, taps, edit rng)
+  proof clean_never_stutters(played, avoid)
+  played
+}
+
+pub fn deal_with_taps(
+  counts: [Counted<Text>],
+  avoid: [Pattern<Text>],
+  tail_size: Size,
+  start: [Text],
+  under_way: Size,
+  taps: [Int?],
+  edit rng: Rng,
+) -> List<Text> fails unstutter.SetupError | unstutter.CarryOnError {
+  claim if succeeds { start.is_prefix_of(result) and never_stutters(result, avoid) }
+  claim if succeeds { has_exact_rounds(result, start.size - under_way, counts) }
+
+  grower = Grower<Text>.in_rounds(counts, avoid, tail_size, start, under_way)
+  played = follow_taps(grower, start, taps, edit rng)
+  proof clean_never_stutters(played, avoid)
+  proof allowed_is_exact(played, Rounds { counts, start: start.size - under_way })
+  played
+}
+
+// Plays whatever it's handed, carries on when it's refused or stuck, and finishes with the tail.
+fn follow_taps(
+  take grower: Grower<Text>,
+  start: [Text],
+  taps: [Int?],
+  edit rng: Rng,
+) -> List<Text> {
+  proved require grower.released() == start
+  spec rules = (old grower).rules
+  claim start.is_prefix_of(result) and rules.allow(result, [])
+
+  var played = copy start
+  for tap in taps {
+    invariant played == grower.released() and grower.rules == rules and start.is_prefix_of(played)
+
+    if tap is some(index) {
+      played.push(grower.pick(index) catch _ { continue })
+    } else {
+      played.push(grower.next(edit rng) catch _ { continue })
+    }
+  }
+
+  played + grower.tail()
+}
+
+// Whatever comes of a tap, no symbol of the list is lost or played twice.
+pub fn tap_once(take grower: Grower<Text>, index: Int) -> List<Text> {
+  claim is_permutation(result, (old grower).revisable())
+
+  symbol = grower.pick(index) catch _ { return grower.tail() }
+  [symbol] + grower.tail()
+}
+
 pub fn keeps_the_counts(sequence: [Text], counts: [Counted<Text>]) -> Bool {
   claim if succeeds { result == has_exact_rounds(sequence, 0, counts) }
 
