@@ -53,3 +53,17 @@ test "huge counts take no more memory than small ones" {
 
   expect dealt == "ababa".char_list() or dealt == "babab".char_list()
 }
+
+test "a Grower doesn't take more memory when every symbol is picked" {
+  last = tasks.isolated(tasks.Limits { memory: 1 << 20 }, () => {
+    var grower = Grower<Int>.new(evenly([0, 1, 2]), [:phrase([3, 3])], tail_size: 2)
+    for _ in 0..200_000 {
+      _ = grower.step(0)
+      _ = grower.pick(0)
+    }
+
+    grower.tail()
+  })
+
+  expect last.is_empty()
+}
