@@ -76,7 +76,42 @@ fn main() {
 }
 ```
 
-A count is a u32, and a symbol with 0 is never played. A try's odds are in proportion to what the round has left of each symbol that isn't ruled out, so with no patterns it's a fair shuffle. A rewrite may reach back into the round before. A tail or an exact length may end in a round that could never be finished, such as `hook duck` above. So if you'll carry on later, stop at the end of a round, or keep only what a Grower has released.
+A count is a u32, and a symbol with 0 is never played. A try's odds are in proportion to what the round has left of each symbol that isn't ruled out, so with no patterns it's a fair shuffle. A rewrite may reach back into the round before. A tail or an exact length may end in a round that could never be finished, such as `hook duck` above. So if you'll carry on later, stop at the end of a round, or keep only what a Grower has released without picks.
+
+## Picking from the tail
+If you show the tail as an "up next" list, `pick` plays one of its symbols now. It works with weights and with counts, at any time between calls, even once it's stuck.
+
+```stet
+import random
+import local/unstutter { Grower, evenly, up_to }
+
+fn main() {
+  var rng = random.new(7)
+  genres: List<Text> = ["soul", "jazz", "folk", "rock", "pop"]
+  var player = Grower<Text>.new(evenly(genres), [:repeat(up_to(4))], tail_size: 4)
+  Console.print("playing {player.next(edit rng)}, and then {player.tail()}")
+
+  // The listener taps the third in the list, and then the second in what's left.
+  for index in [2, 1] {
+    genre = player.pick(index) catch reason {
+      Console.print("sorry, {reason}")
+      continue
+    }
+
+    Console.print("playing {genre}, and then {player.tail()}")
+  }
+}
+```
+
+The others stay in their order, and the tail fills up again before a step releases anything more. Your patterns and counts still hold, so a pick can be refused, and then nothing changes. The `PickError` is the first of these that applies:
+
+| Reason | When |
+|-|-|
+| `:no_such_index` | The tail doesn't have that index. |
+| `:makes_pattern` | The new order has a pattern. With no doubles, you can't pick the `b` from `a b a`. |
+| `:breaks_counts` | The new order takes a round over its counts, as most picks from a later round would. |
+
+Index 0 is only refused if the tail is empty. A pick doesn't look beyond the tail, so it can lead to getting stuck, most easily with counts, when several picks use up the symbols that would have kept another apart.
 
 ## Patterns
 | Pattern | Forbids | Such as |
@@ -97,13 +132,14 @@ A count is a u32, and a symbol with 0 is never played. A try's odds are in propo
 | `grower.next(edit rng)` | Grows the sequence until a symbol is released, and returns it, or fails with `Stuck`. |
 | `grower.step(number)` | Uses one random u64 to try or erase one symbol, and returns the symbol that it released, if any. It can fail with `Stuck` too. Use it for your own source of numbers, or to limit the work: you can stop after any step and carry on later. |
 | `grower.tail()` | Returns the revisable symbols. What was released plus these is always valid, so add them when you finish. |
+| `grower.pick(index)` | Releases the symbol at that index of `tail()` at once, and returns it, or fails with a `PickError`. It takes no random number. A step may rewrite the tail, so use an index from the latest `tail()`. |
 | `generate(symbols, avoid, size, edit rng)` | Returns exactly `size` symbols. If no such sequence exists, it fails with `Impossible`, which holds a longest one. |
 | `generate_in_rounds(counts, avoid, size, edit rng)` | The same with counts. `size` is in symbols, and may end partway through a round. |
 | `find_violations(sequence, avoid)` | Returns each violation's `start`, `end` and `pattern`, which is an index into `avoid`. They're in order of where they end. |
 | `first_violation(sequence, avoid)` | Returns the first of those, or none. |
 | `first_excess(sequence, counts)` | Returns the first index at which a symbol occurs more often than its round allows, or none. Rounds begin at index 0, and an unlisted symbol has a count of 0. It fails with a `SetupError` if no count is above 0, or a symbol is listed twice. |
 
-A weight is a u32, and sets the odds that a symbol is tried, among those not yet ruled out in that place. The patterns come first, so a heavy symbol often gets less than its share. The same random numbers give the same sequence.
+A weight is a u32, and sets the odds that a symbol is tried, among those not yet ruled out in that place. The patterns come first, so a heavy symbol often gets less than its share. The same random numbers and picks give the same sequence.
 
 ## Choosing a tail
 A Grower that's stuck stays stuck, so be generous. Once it's full, a long tail costs little until it's needed. Then the search can take exponentially longer, and `next` and `generate` never give up early. If other people choose the patterns, call `step` with a limit of your own.
@@ -122,7 +158,7 @@ No tail helps if there are too few symbols: two can avoid repeats for only 3 pla
 
 ### With counts
 A round's trouble comes at its end, when only the wrong symbols are left, and mending that may mean rewriting most of it.
-- **If only doubles are forbidden, make the tail as long as a round.** It then never gets stuck, unless one symbol has over half of the round, or you carry on from a round that can't be finished.
+- **If only doubles are forbidden, make the tail as long as a round.** It then never gets stuck, unless one symbol has over half of the round, or picks or carrying on leave it a round that can't be finished.
 - **With other patterns, start with a tail of 10 to 20.** If that gets stuck, a longer one helps where the counts are fairly even. Where one symbol has much of the round, it mostly turns getting stuck into a very long search. So ease the patterns, or make the round shorter, as with 4, 2, 1 in place of 40, 20, 10, or call `step` with a limit.
 
 | Counts | Avoiding | Tail | Releasing a million |
@@ -141,13 +177,16 @@ Memory doesn't depend on the size of a count, or on how many rounds have been pl
 - **Uneven counts, with patterns other than doubles.** The search looks ahead for just one kind of dead end, which is too few other symbols to keep apart one that can't be doubled. Any other is found by trying the rest of the round in every order. With counts of 24, 12, 8, 6, 5, 5 and `:mirror(up_to(1))`, 100 million steps didn't fill a tail of 60.
 - **Very long rounds.** With only doubles forbidden, a round of up to 1,000 took at most 0.04 s, even if it was impossible. If one symbol has half of it, the time grows with the square of its length: 0.9 s for 10,000, and 21 s for 50,000. A step also takes longer the more symbols have a count, so shuffling 100,000 different ones took 0.7 s.
 - **Patterns that let a sequence run a long way into a dead end.** The search tries every variation of that run before it backs out, and for `generate` the whole sequence is the tail. With 40 symbols and phrases that only let them rise, `generate` took 20 s to find 20 of them, and hadn't found 25 after a minute. With 2 symbols and `:rearrangement(between(8, 32))`, it took 14 s to show that 62 is the longest. To limit the work, call `step` on a Grower whose tail is the size that you want, until `tail()` is that long.
+- **Picking from a very long tail.** A pick checks the whole tail again. That took 0.05 ms for a tail of 1,000, and 0.1 s for a million. With a count for each of 10,000 different symbols and a tail as long, it took 9 ms, and with 100,000 it took 0.9 s. A pick that's accepted also makes the search forget its dead ends, so a long search may be repeated, even if it had ended stuck.
 - **Long blocks in a sequence that loops.** `find_violations` reports every overlapping instance, and compares each in full. A loop of 12 symbols that runs for 10,000 has 2 million rearrangements, which took 23 s to list. With `up_to(32)` it took under 0.1 s.
 
 ## What's proved
-These are proved of the calls above, for all symbols, patterns, weights, counts, starts and random numbers:
-- After every step, what was released plus the tail has no forbidden pattern, even across the join with `after`. Every symbol that was grown is one of yours, with a weight or a count above 0.
+These are proved of the calls above, for all symbols, patterns, weights, counts, starts, picks and random numbers:
+- After every step or pick, what was released plus the tail has no forbidden pattern, even across the join with `after`. Every symbol that was grown is one of yours, with a weight or a count above 0.
 - With counts, every finished round in what was released plus the tail has exactly your counts, and an unfinished one never goes over them. That includes the symbols that you said were under way. Below, a valid sequence or rewrite is one that keeps the counts too.
 - A released symbol is never taken back. `step` and `next` release exactly the symbol that they return, and only when the tail is full. The tail is never longer than you asked for.
+- A pick that's accepted releases exactly the symbol at that index, once, and leaves the others in their order. One that's refused changes nothing at all.
+- A pick is refused exactly when the tail doesn't have the index, or the new order wouldn't be valid, and it gives the first reason that applies. No pick frees a Grower that's stuck.
 - The sequence never shrinks, and a step only changes it in order to grow it by one.
 - It says that it's stuck only if no valid rewrite of the tail makes the sequence longer. A `step` that says so changes nothing. A `next` that says so releases nothing, and leaves the same tail or a longer one.
 - Every call comes to an end, and so does calling `step` until the sequence grows or is stuck. So `next` returns a symbol exactly when one can be played with a full tail after it. The proof doesn't say that this is quick.
@@ -158,12 +197,12 @@ These are proved of the calls above, for all symbols, patterns, weights, counts,
 - A Grower keeps no more of the released symbols than twice the longest stretch that a pattern can span, plus the tail's size.
 - None of these calls panics, short of running out of memory, or overflowing a sum with over 2^31 symbols or a block of over 2^38. Those two sums are checked at run time, as are the block lengths and times in your patterns.
 
-The patterns are defined in src/patterns.stet, rounds in src/rounds.stet, and the other terms at the end of unstutter.stet. proved.stet words the patterns and the rounds a second way. For Text, it proves that both wordings forbid exactly the same sequences, and that a whole run has none of the patterns, and has exact rounds.
+The patterns are defined in src/patterns.stet, rounds in src/rounds.stet, a pick's new order in src/search.stet, and the other terms at the end of unstutter.stet. proved.stet words the patterns and the rounds a second way. For Text, it proves that both wordings forbid exactly the same sequences, and that a whole run, with or without picks, has none of the patterns, and has exact rounds.
 
 The prover checks generic code one type at a time. All of this is proved with Int and with Text as the symbol type. Other types run the same code, and the tests use Char and a variant. To have it proved for yours, put a claim on a function of your own that makes the calls, as proved.stet does.
 
 These are only tested:
-- The odds. Each step is compared with a plain grower that draws from a bag (tests/model.tests), including after symbols are ruled out and the tail is regrown. With counts and a forbidden double, the real one skips some dead ends, so the two are compared each time that the sequence grows.
+- The odds. Each step is compared with a plain grower that draws from a bag (tests/model.tests), including after symbols are ruled out, the tail is regrown or a symbol is picked. With counts and a forbidden double, the real one skips some dead ends, so the two are compared each time that the sequence grows.
 - The speed of rounds (test/playlists.stet), that their memory stays flat, and that a tail of one round is enough when only doubles are forbidden.
 - That a seed repeats its sequence, and that `next` and `generate` take one number for each step.
 - That forgetting symbols really frees their memory, and that the limit on what's kept doesn't overestimate a pattern's span.

@@ -1,4 +1,4 @@
-// A tour of the package: a drill, some stripes, a playlist to check, a dead end, and rounds.
+// A tour of the package: a drill, some stripes, a playlist to check, a dead end, rounds and picks.
 import random { Rng }
 import unstutter {
   Counted, Grower, Pattern, Weighted, between, evenly, find_violations, generate, up_to,
@@ -76,6 +76,21 @@ fn call_rounds(edit rng: Rng) {
   }
 }
 
+// A listener taps songs in the "up next" list. A tap that would make a repeat is refused.
+fn take_requests(edit rng: Rng) {
+  genres: List<Text> = ["soul", "jazz", "folk", "rock"]
+  var player = Grower<Text>.new(evenly(genres), [:repeat(up_to(4))], tail_size: 4)
+  Console.print("Playing {player.next(edit rng)}, and then: {player.tail().join(" ")}")
+  for index in [3, 2, 1] {
+    genre = player.pick(index) catch reason {
+      Console.print("Can't pick {index}: {reason}")
+      continue
+    }
+
+    Console.print("Picked {genre}, and then: {player.tail().join(" ")}")
+  }
+}
+
 fn main() {
   var rng = random.new(7)
   call_a_drill(edit rng)
@@ -83,4 +98,5 @@ fn main() {
   check_a_playlist()
   run_out_of_steps(edit rng)
   call_rounds(edit rng)
+  take_requests(edit rng)
 }

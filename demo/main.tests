@@ -12,5 +12,9 @@ test "the demo prints its tour" {
     "Stuck after: left right left",
     "Round 1: jab duck jab hook jab hook",
     "Round 2: jab hook jab duck hook jab",
+    "Playing rock, and then: jazz rock folk soul",
+    "Picked soul, and then: jazz rock folk",
+    "Picked folk, and then: jazz rock",
+    "Picked rock, and then: jazz",
   ]
 }
