@@ -94,8 +94,6 @@ proof fn start_is_valid<T: Key + Owned>(rules: Rules<T>, start: [T], sequence: [
   require start.is_prefix_of(sequence)
   claim if is_clean(sequence, rules.avoid) { is_clean(start, rules.avoid) }
   claim if keeps_counts(sequence, rules.rounds) { keeps_counts(start, rules.rounds) }
-
-  if rules.rounds is some(dealing) { counting.start_is_allowed(dealing, start, sequence) }
 }
 
 proof fn stuck_alike<T: Key + Owned>(search: Search, rules: Rules<T>, alphabet: [T]) {

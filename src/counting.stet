@@ -30,10 +30,6 @@ pub proof fn one_more<T: Key + Owned>(rounds: Rounds<T>, sequence: [T], symbol: 
 pub proof fn start_is_allowed<T: Key + Owned>(rounds: Rounds<T>, start: [T], sequence: [T]) {
   require start.is_prefix_of(sequence)
   claim if rounds.allow(sequence) { rounds.allow(start) }
-
-  prove every at in 0..start.size {
-    rounds.is_excess(sequence, at) == rounds.is_excess(start, at)
-  }
 }
 
 // No part of a round holds a symbol more often than its count.

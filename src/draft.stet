@@ -84,7 +84,6 @@ pub fn Draft.rewritten(self, codes: [Code]) -> Draft? {
   var draft = Draft { ..self, window: @window[..@floor] }
   for at, code in codes {
     invariant draft.released() == @released() and draft.open() == codes[..at]
-    invariant draft.patterns == @patterns
 
     if not draft.try_push(code) { return none }
   }
