@@ -181,29 +181,44 @@ Memory doesn't depend on the size of a count, or on how many rounds have been pl
 - **Long blocks in a sequence that loops.** `find_violations` reports every overlapping instance, and compares each in full. A loop of 12 symbols that runs for 10,000 has 2 million rearrangements, which took 23 s to list. With `up_to(32)` it took under 0.1 s.
 
 ## What's proved
-These are proved of the calls above, for all symbols, patterns, weights, counts, starts, picks and random numbers:
-- After every step or pick, what was released plus the tail has no forbidden pattern, even across the join with `after`. Every symbol that was grown is one of yours, with a weight or a count above 0.
-- With counts, every finished round in what was released plus the tail has exactly your counts, and an unfinished one never goes over them. That includes the symbols that you said were under way. Below, a valid sequence or rewrite is one that keeps the counts too.
+These rules are proved of the calls in the table of calls, for all patterns, weights, counts, starts, picks and random numbers, with Int or Text as the symbol type. Other types run the same code, but are only tested, with Char and a variant.
+
+Here, the *sequence* is `after`, then what was released, and then the tail. It's *valid* if it has none of your patterns and keeps any counts.
+
+**Growing**
+- After every step or pick, the sequence has no forbidden pattern. Every symbol that was grown is one of yours, with a weight or a count above 0.
+- With counts, every finished round has exactly your counts, and an unfinished one never goes over them. That includes the symbols that you said were under way. It doesn't mean that an unfinished round can be finished.
 - A released symbol is never taken back. `step` and `next` release exactly the symbol that they return, and only when the tail is full. The tail is never longer than you asked for.
+- The sequence never shrinks. A step that changes it makes it one longer.
+- `next` returns a symbol exactly when one can be played with a full tail after it.
+- `generate` and `generate_in_rounds` return a valid sequence of your size, from your symbols, whenever there is one. Otherwise `Impossible` holds a longest valid one.
+
+**Getting stuck**
+- A Grower only says that it's stuck if no rewrite of the tail gives a longer valid sequence.
+- A `step` that says so changes nothing. A `next` that says so releases nothing, and leaves the same tail or a longer one.
+- No pick frees a Grower that's stuck.
+
+**Picking**
 - A pick that's accepted releases exactly the symbol at that index, once, and leaves the others in their order. One that's refused changes nothing at all.
-- A pick is refused exactly when the tail doesn't have the index, or the new order wouldn't be valid, and it gives the first reason that applies. No pick frees a Grower that's stuck.
-- The sequence never shrinks, and a step only changes it in order to grow it by one.
-- It says that it's stuck only if no valid rewrite of the tail makes the sequence longer. A `step` that says so changes nothing. A `next` that says so releases nothing, and leaves the same tail or a longer one.
-- Every call comes to an end, and so does calling `step` until the sequence grows or is stuck. So `next` returns a symbol exactly when one can be played with a full tail after it. The proof doesn't say that this is quick.
-- `generate` and `generate_in_rounds` return a valid sequence of your size, from your symbols, whenever there is one. Otherwise `Impossible` holds a valid sequence, and none is longer.
-- A call gives a `SetupError` or a `CarryOnError` only for the reasons above, and always for those. The reason that it gives is true.
+- A pick is refused exactly when the tail doesn't have the index, or the new order wouldn't be valid. It gives the first reason that applies.
+
+**Checking a sequence**
 - `find_violations` reports every violation once, in order, and nothing else. `first_violation` returns the first of those.
 - `first_excess` returns the first index that goes over its count, and none exactly when there isn't one.
-- A Grower keeps no more of the released symbols than twice the longest stretch that a pattern can span, plus the tail's size.
-- None of these calls panics, short of running out of memory, or overflowing a sum with over 2^31 symbols or a block of over 2^38. Those two sums are checked at run time, as are the block lengths and times in your patterns.
 
-The patterns are defined in src/patterns.stet, rounds in src/rounds.stet, a pick's new order in src/search.stet, and the other terms at the end of unstutter.stet. proved.stet words the patterns and the rounds a second way. For Text, it proves that both wordings forbid exactly the same sequences, and that a whole run, with or without picks, has none of the patterns, and has exact rounds.
-
-The prover checks generic code one type at a time. All of this is proved with Int and with Text as the symbol type. Other types run the same code, and the tests use Char and a variant. To have it proved for yours, put a claim on a function of your own that makes the calls, as proved.stet does.
+**Errors, time and memory**
+- A call gives a `SetupError` or a `CarryOnError` exactly when the table of calls says so, and its reason is true. If several reasons apply, which one you get isn't proved.
+- Every call comes to an end, and repeated steps always make the sequence longer or say that it's stuck. No time limit is proved. With counts and patterns other than doubles, a search can take minutes or far longer, even if the counts are all the same.
+- Of the symbols that it has released, a Grower keeps at most twice as many as your longest pattern can span, plus the tail's size.
+- No call panics, unless it runs out of memory, or you list over 2^31 different symbols, or it compares a block of over 2^38. But your arguments are checked as you pass them, so a negative `size`, `tail_size` or `under_way` panics, as do the mistakes under Patterns.
 
 These are only tested:
 - The odds. Each step is compared with a plain grower that draws from a bag (tests/model.tests), including after symbols are ruled out, the tail is regrown or a symbol is picked. With counts and a forbidden double, the real one skips some dead ends, so the two are compared each time that the sequence grows.
-- The speed of rounds (test/playlists.stet), that their memory stays flat, and that a tail of one round is enough when only doubles are forbidden.
+- That rounds are quick (test/playlists.stet), and that a tail of one round is enough. Both are only tested with just doubles forbidden.
 - That a seed repeats its sequence, and that `next` and `generate` take one number for each step.
-- That forgetting symbols really frees their memory, and that the limit on what's kept doesn't overestimate a pattern's span.
+- That real memory use stays flat, with weights or counts, and that the limit above doesn't overestimate a pattern's span.
 - The examples in the table of patterns, and the helpers `evenly`, `up_to` and `between`.
+
+To read the claims, start with unstutter.stet, which defines its terms at the end. The patterns are defined in src/patterns.stet, rounds in src/rounds.stet, and a pick's new order in src/search.stet. To catch a slip in those definitions, proved.stet words the patterns and the rounds a second way. For Text, it proves that both wordings forbid the same sequences, and that a whole run, with or without picks, has no pattern and has exact rounds.
+
+To have the rules proved for your own symbol type, put a claim on a function of yours that makes the calls, as proved.stet does.
