@@ -38,3 +38,41 @@ The symbols are the Ints from 0, in order, and the generator is `random.new(seed
 - 40,000 runs with only doubles forbidden and one symbol near half of the round, with many tails, bursts of picks and carrying on. All were valid, and no symbol took over 40,000 steps. With a tail of a round or more and no picks, none was stuck unless a symbol had over half.
 - Very uneven weights against repeats, mirrors and rearrangements, for 10,000 symbols. All were quick.
 - The list of claims, for each of Int and Text. Every call in README.md's table is proved for both.
+
+## 2027-01-09, a second review, at 3e08db0
+I looked where the review above didn't, and found no wrong sequence, lost symbol or panic either. I found two more ways to wait minutes for an easy answer. The code hasn't changed, so the three bugs above are still open.
+
+### Bugs, worst first
+As above, the symbols are the Ints from 0 unless I name them, and the generator is `random.new(seed)`. Times are from a built program, with up to four running at once on four cores.
+
+**1. Rounds hang when rearrangements as long as a round are forbidden.** Give 8 symbols a count of 1 each, avoid `:rearrangement(up_to(8))`, and ask `generate_in_rounds` for 16, with seed 1.
+- The right answer is `Impossible`, holding 15 symbols, at once. Any finished round is a rearrangement of the one before, so a second round can never be finished, whatever the counts. Asking for 15 gives `5 7 2 4 6 1 0 3 1 0 2 4 5 3 7` in 0.02 ms.
+- There was no answer in 400 s. With `up_to(10)` and a size of 20, six symbols took 0.1 s and seven took 8 s.
+- A Grower hangs too. Take 12 songs of count 1, `:rearrangement(up_to(12))`, seed 1 and a tail of 16, which is within README.md's "10 to 20". It releases 7 songs, and the next call of `next` should say that it's stuck. It hadn't returned after 300 s. With `up_to(11)`, the same Grower releases 100,000 in 0.03 s.
+- It's an easy request to make: shuffle an album over and over, and avoid the echoes that the spec leads with. README.md warns in general that counts can be slow, but never says that these two rules conflict. Its advice for even counts that get stuck is a longer tail, which can't help here.
+
+**2. README.md's way to limit the work takes thousands of times as long as the work.** It says to "call `step` on a Grower whose tail is the size that you want, until `tail()` is that long". Do that with `while grower.tail().size < size { _ = grower.step(rng.next()) }`, the Texts jab, hook, duck and slip at even weights, `:repeat(up_to(8))` and seed 1.
+
+| Size | Steps | `generate` | As README.md says |
+|-:|-:|-:|-:|
+| 10,000 | 14,026 | 2 ms | 0.9 s |
+| 100,000 | 140,153 | 16 ms | 75 s |
+| 200,000 | 280,186 | 52 ms | 406 s |
+
+- The right answer is the same sequence in about the time that `generate` takes, since it's the same search, at 1.4 steps a symbol. The sequences were the same, but took the times above.
+- A limit on the steps doesn't catch it, and this is the only way that README.md gives to put a limit on `generate`. A Grower has no other call that says how long its tail is. The cost of `tail()` isn't under "What can be slow".
+
+### Known gaps, for the owner to decide
+- **An uneven round usually ends in a mechanical alternation.** Take README.md's counts of 24, 12, 8, 6, 5, 5 with no doubles, one round, and seeds 0 to 999. In 924 rounds, the commonest symbol had every other one of the last 10 places. Only 12 rounds began that way. In the median round, it did so for the last 24 of the 60 places. That follows from NOTES.md's odds, and breaks no rule, but it's the feel that the spec sets out to avoid, and README.md doesn't mention it. Should a round be as varied at its end as at its start?
+- **Two of README.md's slow cases multiply, even with only doubles forbidden.** Give one symbol half of a round, and the rest a count of 1 each, as with a rest between different cues. With seed 0, a round of 10,000 took 20 s, where README.md gives 0.9 s, and one of 20,000 took 248 s. A round of 20,000 with two symbols took 5 ms, and with all different ones 64 ms.
+- **With weights too, the seed can decide how long a short sequence takes.** Take two even symbols, `:rearrangement(between(10, 20))` and a size of 100. `generate` took 0.6, 15, 17, 47 and 5 s with seeds 0 to 4. README.md names this kind of dead end, but its example of it is a length that's impossible.
+
+### What else I tried
+- About 500 mixes of weights and patterns, with 2 to 5 symbols, including `:repeat_times` and blocks that start above 1. A search only reached my limit, of 5 or 10 million steps, with two symbols and rearrangements whose shortest block was 8 or more.
+- Five rows of README.md's tables that release a million, with 40 to 100 seeds each. None had a long wait. One got stuck once: 5 symbols with a tail of 8, after 130,845 with seed 33.
+- The ticket's "seed for seed, and as fast", against the commit before picks. A million symbols were the same, and about as quick, for two sets of weights and two of counts, with three seeds each.
+- The fair shuffle: 1.2 million rounds of 2, 1, 1, with tails of 0, 3 and 9. All 12 orders came within 0.6% of their share.
+- Copying a Grower in the middle of a search, and stepping and picking on another copy. The saved one carried on just as the original did, for 2,000 seeds.
+- A listener who taps at random after every fifth symbol, with four of README.md's setups and 1,000 seeds each. Single taps never got it stuck. Three at a time did so only for jab 3, hook 2 and duck 1, with 368 seeds, which is the first gap in the review above.
+- Forbidding doubles with a phrase for each symbol. A round of 1,000 with 501 symbols took 0.6 s, which is within NOTES.md's second.
+- README.md's advice on proving the rules for your own type, from another project, with a variant and `generate`. The claim was proved.
