@@ -69,7 +69,7 @@ pub type SetupError =
 pub SetupError is Shown {
   fn text(self) -> LogLine {
     match self {
-      :no_symbols => "no symbol has a weight above 0"
+      :no_symbols => "no symbol has a weight or a count above 0"
       :duplicate_symbol(index) => "the symbol at index {index} is listed twice"
       :invalid_start(found) => "the start has pattern {found.pattern} at index {found.start}"
     }
@@ -371,7 +371,7 @@ pub data Impossible<T: Owned> { longest: List<T> }
 
 pub Impossible<T> is Shown {
   fn text(self) -> LogLine {
-    "no sequence longer than {@longest.size} avoids these patterns"
+    "no sequence longer than {@longest.size} avoids these patterns and keeps any counts"
   }
 }
 
