@@ -113,6 +113,33 @@ The others stay in their order, and the tail fills up again before a step releas
 
 Index 0 is only refused if the tail is empty. A pick doesn't look beyond the tail, so it can lead to getting stuck, most easily with counts, when several picks use up the symbols that would have kept another apart.
 
+## Limiting the work
+`next` and the two `generate` calls never give up. To stop after a number of steps that you choose, take the steps yourself, on a Grower whose tail is the size that you want. It's the same search, so the same seed gives the same sequence, in about the same time. With counts, start from `Grower<T>.in_rounds`.
+
+```stet
+import random
+import local/unstutter { Grower, evenly, up_to }
+
+const size = 100_000
+const max_steps = 1_000_000
+
+fn main() {
+  var rng = random.new(1)
+  moves: List<Text> = ["jab", "hook", "duck", "slip"]
+  var drill = Grower<Text>.new(evenly(moves), [:repeat(up_to(8))], tail_size: size)
+  for _ in 0..max_steps {
+    if drill.tail().size == size { break }
+
+    // If it's stuck, no sequence is longer than the one that it has.
+    _ = drill.step(rng.next()) catch _ { break }
+  }
+
+  // This is valid however it stopped, but may be shorter than you wanted.
+  sequence = drill.tail()
+  Console.print("{sequence.size} of {size} moves")
+}
+```
+
 ## Patterns
 | Pattern | Forbids | Such as |
 |-|-|-|
@@ -176,7 +203,7 @@ Memory doesn't depend on the size of a count, or on how many rounds have been pl
 ## What can be slow
 - **Uneven counts, with patterns other than doubles.** The search looks ahead for just one kind of dead end, which is too few other symbols to keep apart one that can't be doubled. Any other is found by trying the rest of the round in every order. With counts of 24, 12, 8, 6, 5, 5 and `:mirror(up_to(1))`, 100 million steps didn't fill a tail of 60.
 - **Very long rounds.** With only doubles forbidden, a round of up to 1,000 took at most 0.04 s, even if it was impossible. If one symbol has half of it, the time grows with the square of its length: 0.9 s for 10,000, and 21 s for 50,000. A step also takes longer the more symbols have a count, so shuffling 100,000 different ones took 0.7 s.
-- **Patterns that let a sequence run a long way into a dead end.** The search tries every variation of that run before it backs out, and for `generate` the whole sequence is the tail. With 40 symbols and phrases that only let them rise, `generate` took 20 s to find 20 of them, and hadn't found 25 after a minute. With 2 symbols and `:rearrangement(between(8, 32))`, it took 14 s to show that 62 is the longest. To limit the work, call `step` on a Grower whose tail is the size that you want, until `tail()` is that long.
+- **Patterns that let a sequence run a long way into a dead end.** The search tries every variation of that run before it backs out, and for `generate` the whole sequence is the tail. With 40 symbols and phrases that only let them rise, `generate` took 20 s to find 20 of them, and hadn't found 25 after a minute. With 2 symbols and `:rearrangement(between(8, 32))`, it took 14 s to show that 62 is the longest.
 - **Picking from a very long tail.** A pick checks the whole tail again. That took 0.05 ms for a tail of 1,000, and 0.1 s for a million. With a count for each of 10,000 different symbols and a tail as long, it took 9 ms, and with 100,000 it took 0.9 s. A pick that's accepted also makes the search forget its dead ends, so a long search may be repeated, even if it had ended stuck.
 - **Long blocks in a sequence that loops.** `find_violations` reports every overlapping instance, and compares each in full. A loop of 12 symbols that runs for 10,000 has 2 million rearrangements, which took 23 s to list. With `up_to(32)` it took under 0.1 s.
 

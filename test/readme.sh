@@ -1,0 +1,21 @@
+#!/bin/sh
+# Builds each example in README.md and runs it, so that no advice there is broken or slow.
+set -eu
+
+folder=tmp/readme
+rm -rf "$folder"
+mkdir -p "$folder"
+
+# Inside the package, its own name stands for the one that a user gives it.
+awk -v folder="$folder" '
+  /^```stet/ { file = folder "/line_" NR ".stet"; next }
+  /^```/ { file = "" }
+  file { sub("local/unstutter", "unstutter"); print > file }
+' README.md
+
+for example in "$folder"/*.stet; do
+  stet build "$example" -o "$folder/example"
+  timeout 1 "$folder/example" || { echo "$example failed, or took over a second"; exit 1; }
+done
+
+rm -r "$folder"
