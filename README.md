@@ -128,7 +128,7 @@ fn main() {
   moves: List<Text> = ["jab", "hook", "duck", "slip"]
   var drill = Grower<Text>.new(evenly(moves), [:repeat(up_to(8))], tail_size: size)
   for _ in 0..max_steps {
-    if drill.tail().size == size { break }
+    if drill.tail_length() == size { break }
 
     // If it's stuck, no sequence is longer than the one that it has.
     _ = drill.step(rng.next()) catch _ { break }
@@ -158,7 +158,8 @@ fn main() {
 | `Grower<T>.in_rounds(counts, avoid, tail_size)` | The same with counts. With `after: earlier, under_way: 2`, the last 2 of `earlier` are taken from the first round's counts, and those before them matter only to the patterns. `under_way` is 0 unless you give it. It also fails with a `CarryOnError`, which is `:too_few_symbols` if `earlier` is shorter than that, or `:does_not_fit` if those symbols don't fit in one round. |
 | `grower.next(edit rng)` | Grows the sequence until a symbol is released, and returns it, or fails with `Stuck`. |
 | `grower.step(number)` | Uses one random u64 to try or erase one symbol, and returns the symbol that it released, if any. It can fail with `Stuck` too. Use it for your own source of numbers, or to limit the work: you can stop after any step and carry on later. |
-| `grower.tail()` | Returns the revisable symbols. What was released plus these is always valid, so add them when you finish. |
+| `grower.tail()` | Returns the revisable symbols. What was released plus these is always valid, so add them when you finish. It copies them, so don't call it after each step of a long tail. |
+| `grower.tail_length()` | Returns how many symbols `tail()` has now, without copying them. |
 | `grower.pick(index)` | Releases the symbol at that index of `tail()` at once, and returns it, or fails with a `PickError`. It takes no random number. A step may rewrite the tail, so use an index from the latest `tail()`. |
 | `generate(symbols, avoid, size, edit rng)` | Returns exactly `size` symbols. If no such sequence exists, it fails with `Impossible`, which holds a longest one. |
 | `generate_in_rounds(counts, avoid, size, edit rng)` | The same with counts. `size` is in symbols, and may end partway through a round. |

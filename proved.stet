@@ -53,6 +53,33 @@ pub fn play_all_at_once(
   sequence
 }
 
+// Limits the work as README.md does. However it stops, what it has is valid and not too long.
+pub fn play_within(
+  symbols: [Weighted<Text>],
+  avoid: [Pattern<Text>],
+  size: Size,
+  max_steps: Size,
+  edit rng: Rng,
+) -> List<Text> {
+  claim if succeeds {
+    result.size <= min(size, max_steps) and never_stutters(result, avoid)
+  }
+
+  var grower = Grower<Text>.new(symbols, avoid, tail_size: size)
+  spec rules = grower.rules
+  for steps in 0..max_steps {
+    invariant grower.rules == rules and grower.released().size == 0
+    invariant grower.revisable().size <= steps
+
+    if grower.tail_length() == size { break }
+    _ = grower.step(rng.next()) catch _ { break }
+  }
+
+  sequence = grower.tail()
+  proof clean_never_stutters(sequence, avoid)
+  sequence
+}
+
 // The same as `play`, but in rounds.
 pub fn deal(
   counts: [Counted<Text>],

@@ -366,6 +366,16 @@ pub fn Grower.tail(self) -> List<T> {
   @search.tail.map(code => @symbols[code])
 }
 
+// How many symbols `tail()` has now. It doesn't copy them, so it can be asked after every step.
+pub fn Grower.tail_length(self) -> Size {
+  claim result == @revisable().size
+  claim terminates
+  claim never panics
+  claim never allocates
+
+  @search.tail.size
+}
+
 // No valid sequence is as long as was asked for. `longest` is as long as one can be.
 pub data Impossible<T: Owned> { longest: List<T> }
 

@@ -10,9 +10,9 @@ fn grow(max_steps: Size) -> List<Text> {
   var rng = random.new(1), grower = Grower<Text>.new(evenly(moves), avoid, tail_size: size)
   started = Clock.monotonic()
   for _ in 0..max_steps {
-    if grower.tail().size == size { break }
+    if grower.tail_length() == size { break }
     _ = grower.step(rng.next())
-    if Clock.monotonic() - started > 1s { panic("a second only gave {grower.tail().size} moves") }
+    if Clock.monotonic() - started > 1s { panic("a second only gave {grower.tail_length()} moves") }
   }
 
   grower.tail()
