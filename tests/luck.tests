@@ -1,0 +1,46 @@
+// An easy round has to be quick with any seed, and not just with most.
+import random
+import unstutter { Grower, Pattern, between, up_to }
+import ./excess { letters }
+
+// Patterns that leave plenty of even rounds, and the fewest symbols that they need for that.
+table Ease          | symbols: Size {
+  no_triples        | 2
+  no_long_echoes    | 3
+  no_short_repeats  | 4
+  kept_apart        | 4
+  no_rearrangements | 5
+}
+
+fn Ease.patterns(self) -> List<Pattern<Char>> {
+  match self {
+    :no_triples => [:repeat_times(3, up_to(1))]
+    :no_long_echoes => [:repeat(between(2, 3))]
+    :no_short_repeats => [:repeat(up_to(3))]
+    :kept_apart => [:repeat(up_to(1)), :mirror(up_to(1))]
+    :no_rearrangements => [:rearrangement(up_to(3))]
+  }
+}
+
+type Extra = Size where it <= 2
+type Count = u32 where 10 <= it <= 60
+
+test "whatever the seed, an easy round doesn't take long" (
+  ease: Ease,
+  extra: Extra,
+  count: Count,
+  seed: Int,
+) {
+  counts = letters(List.filled(ease.symbols + extra, u32(count)))
+  size = counts.size * count
+  var rng = random.new(seed)
+  for _ in 0..4 {
+    var grower = Grower<Char>.in_rounds(counts, ease.patterns(), tail_size: size), steps = 0
+    while grower.tail_length() < size and steps < 500_000 {
+      _ = grower.step(rng.next())
+      steps += 1
+    }
+
+    expect grower.tail_length() == size
+  }
+}
