@@ -91,6 +91,22 @@ pub fn Draft.rewritten(self, codes: [Code]) -> Draft? {
   draft
 }
 
+// Returns a copy in which the first `kept` open codes are final, and the others are erased.
+pub fn Draft.released_to(self, kept: Size) -> Draft {
+  proved require kept <= @open().size
+  claim result.released() == @released() + @open()[..kept] and result.open().size == 0
+  claim result.patterns == @patterns and result.remembered() <= result.reach
+
+  end = @floor + kept
+  stale = Int(max(0, i128(end) - @reach))
+  Draft {
+    ..self,
+    forgotten: proof_only(@forgotten + @window[..stale]),
+    window: @window[stale..end],
+    floor: end - stale,
+  }
+}
+
 // Makes the first open code final.
 pub fn Draft.release(edit self) {
   require @open().size > 0

@@ -4,6 +4,7 @@
 // longest path so far, and is only replaced by a longer one. So the caller never sees the sequence
 // shrink, and there's nothing to undo when the search is stuck or left unfinished. A pick reorders
 // the tail, and the search then starts again from its end.
+import ./counting
 import ./crowding
 import ./dead_ends { Goal, are_dead_ends, can_reach }
 import ./deck { Deck, offers_what_fits }
@@ -121,13 +122,39 @@ pub fn Search.step(edit self, number: u64) -> Code? fails Stuck {
 
   claim if fails { identical(self, old self) }
 
-  spec before = @ruled_out.items()
-  place = @draft.open().size
   code = @draw(number) else {
     @back_up()
     return none
   }
 
+  @try_code(code)
+}
+
+// Adds the code to the draft or rules it out, and returns the code that left the tail, if any did.
+fn Search.try_code(edit self, code: Code) -> Code? {
+  proved require @may_try(code)
+  spec longer = (old self).released() + (old self).draft.open() + [code]
+  spec fits = is_clean(longer, (old self).draft.patterns)
+  spec grows = fits and longer.size > (old self).sequence().size
+  claim @sequence() == if grows { longer } else { (old self).sequence() }
+  claim grows or @steps_left() < (old self).steps_left()
+  claim if fits {
+    @released() + @draft.open() == longer and @ruled_out[@draft.open().size].codes.size == 0
+  }
+
+  claim if result is some(first) {
+    @released() == (old self).released() + [first]
+      and @lottery.offers(first)
+      and @tail.size == @tail_size
+      and grows
+  } else {
+    @released() == (old self).released()
+  }
+
+  claim @tail.size >= old @tail.size and @has_settings_of(old self)
+
+  spec before = @ruled_out.items()
+  place = @draft.open().size
   if not @draft.try_push(code) {
     @ruled_out[place].add(code)
     proof lottery.only_so_many(@lottery, @ruled_out[place])
@@ -196,12 +223,73 @@ pub fn Search.pick(edit self, index: Int) -> Code fails PickError {
   picked
 }
 
+// Starts a separate search, which keeps the draft's first `kept` open codes and knows no dead ends.
+// Its tail is full when its sequence is longer than this one's.
+pub fn Search.branch(self, kept: Size) -> Search {
+  proved require kept <= @draft.open().size
+  claim @has_branch(result) and result.room() > 0
+
+  var deck = @deck
+  if edit deck is some(rewound) {
+    rewound = rewound.redealt(@draft.open()[kept..], []) else never
+  }
+
+  Search.new(@lottery, @draft.released_to(kept), tail_size: @tail.size + 1 - kept, deck)
+}
+
+// Rewrites the draft as a branch that has filled its tail did, and returns the code that left the
+// tail, if any did.
+pub fn Search.adopt(edit self, branch: Search) -> Code? {
+  proved require @has_branch(branch) and branch.room() == 0
+  claim @sequence() == branch.sequence()
+  claim if result is some(code) {
+    @released() == (old self).released() + [code]
+      and @lottery.offers(code)
+      and @tail.size == @tail_size
+  } else {
+    @released() == (old self).released()
+  }
+
+  claim @tail.size >= old @tail.size and @has_settings_of(old self)
+
+  @rewind(@tail.size + 1 - branch.tail.size)
+  last = branch.tail.size - 1
+  for at in 0..last {
+    invariant @released() + @draft.open() == branch.released() + branch.tail.items()[..at]
+    invariant @released() == (old self).released() and @sequence() == (old self).sequence()
+    invariant @ruled_out[@draft.open().size].codes.size == 0 and @has_settings_of(old self)
+
+    proof can_follow(self, branch, at)
+    _ = @try_code(branch.tail[at])
+  }
+
+  proof can_follow(self, branch, last)
+  @try_code(branch.tail[last])
+}
+
+// Erases the draft's open codes from `kept` on, and forgets the dead ends from there.
+fn Search.rewind(edit self, kept: Size) {
+  proved require kept <= @draft.open().size
+  claim @draft.open() == (old self).draft.open()[..kept] and @ruled_out[kept].codes.size == 0
+  claim @released() == (old self).released() and @tail.items() == old @tail.items()
+  claim @has_settings_of(old self)
+
+  while @draft.open().size > kept {
+    invariant kept <= @draft.open().size and @draft.open().is_prefix_of((old self).draft.open())
+    invariant @released() == (old self).released() and @tail.items() == old @tail.items()
+    invariant @has_settings_of(old self)
+    decreases @draft.open().size
+
+    _ = @erase() else never
+  }
+
+  @ruled_out[kept] = CodeSet.new()
+}
+
 // Chooses a code to try next, or returns none if the draft leads nowhere.
 fn Search.draw(self, number: u64) -> Code? {
   claim if result is some(code) {
-    @lottery.offers(code)
-      and not @ruled_out[@draft.open().size].codes.has(code)
-      and if @deck is some(deck) { deck.left.offers(code) }
+    @may_try(code)
   } else {
     not can_reach(@released() + @draft.open(), @goal())
   }
@@ -242,14 +330,20 @@ fn Search.back_up(edit self) fails Stuck {
     dead_ends.clean_ending_reaches(@released(), codes, @goal())
   }
 
-  erased = @draft.pop() else fail Stuck {}
-  if edit @deck is some(deck) { deck.take_back(erased) }
+  erased = @erase() else fail Stuck {}
   place = @draft.open().size
-  @ruled_out.pop_back()
   @ruled_out[place].add(erased)
-  @shared = min(@shared, place)
   proof lottery.only_so_many(@lottery, @ruled_out[place])
   proof progress.backing_up(@space(), (old self).ruled_out.items(), @ruled_out.items())
+}
+
+// Erases the draft's last code and returns it, or none if they've all been released.
+fn Search.erase(edit self) -> Code? {
+  erased = try @draft.pop()
+  if edit @deck is some(deck) { deck.take_back(erased) }
+  @ruled_out.pop_back()
+  @shared = min(@shared, @draft.open().size)
+  erased
 }
 
 // Makes the tail equal to `codes`, without copying the start that they share.
@@ -263,6 +357,22 @@ fn rewrite(edit tail: Deque<Code>, shared: Size, codes: [Code]) {
   for code in codes[shared..] { tail.push_back(code) }
 }
 
+// A branch's codes can be tried in turn, and each of them fits.
+proof fn can_follow(search: Search, branch: Search, at: Int) {
+  require 0 <= at < branch.tail.size, search.has_rules_of(branch)
+  require search.released() + search.draft.open() == branch.released() + branch.tail.items()[..at]
+  require search.ruled_out[search.draft.open().size].codes.size == 0
+
+  spec longer = search.released() + search.draft.open() + [branch.tail[at]]
+  claim search.may_try(branch.tail[at]) and is_clean(longer, search.draft.patterns)
+
+  prove longer.is_prefix_of(branch.sequence())
+  if search.deck is some(deck) {
+    offers_what_fits(deck, branch.tail[at])
+    counting.start_is_allowed(deck.rounds, longer, branch.sequence())
+  }
+}
+
 // The claims above are written in terms of these definitions.
 
 // Whether `codes` could replace the tail, and make the sequence longer.
@@ -271,6 +381,21 @@ pub spec fn Search.is_continuation(self, codes: [Code]) -> Bool {
     and is_clean(@released() + codes, @draft.patterns)
     and keeps_counts(@released() + codes, @rounds())
     and every code in codes { @lottery.offers(code) }
+}
+
+// Whether the other search is regrowing the end of the draft, to make the sequence one longer.
+pub spec fn Search.has_branch(self, other: Search) -> Bool {
+  @has_rules_of(other)
+    and @released().size <= other.released().size
+    and other.released().is_prefix_of(@released() + @draft.open())
+    and other.released().size + other.tail_size == @sequence().size + 1
+}
+
+// Whether the code could be drawn for the draft's next place.
+spec fn Search.may_try(self, code: Code) -> Bool {
+  @lottery.offers(code)
+    and not @ruled_out[@draft.open().size].codes.has(code)
+    and if @deck is some(deck) { deck.left.offers(code) }
 }
 
 // The same items, with the one at this index first. They're left alone if there's no such index.
@@ -314,8 +439,11 @@ spec fn Search.goal(self) -> Goal {
 }
 
 pub spec fn Search.has_settings_of(self, other: Search) -> Bool {
+  @has_rules_of(other) and @tail_size == other.tail_size
+}
+
+spec fn Search.has_rules_of(self, other: Search) -> Bool {
   identical(@lottery, other.lottery)
     and @draft.patterns == other.draft.patterns
     and @rounds() == other.rounds()
-    and @tail_size == other.tail_size
 }

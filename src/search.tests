@@ -34,3 +34,23 @@ test "a search that has erased its whole draft still has its tail" {
   expect search.step(0) fails Stuck {}
   expect search.tail.into_list() == [0, 1, 0]
 }
+
+test "a branch regrows the end of the draft apart from it, and can then take its place" {
+  var search = square_free(3, tail_size: each(7, 20))
+  while search.tail.size < 7 { expect search.step(0) is none }
+
+  var branch = search.branch(kept: 3)
+  while branch.tail.size < branch.tail_size { expect branch.step(0) is none }
+  expect branch.tail.into_list() == [2, 0, 1, 2, 0]
+  expect search.tail.into_list() == [0, 1, 0, 2, 0, 1, 0]
+
+  released = search.adopt(branch)
+  sequence = if released is some(code) {
+    [code] + search.tail.into_list()
+  } else {
+    search.tail.into_list()
+  }
+
+  expect sequence == [0, 1, 0, 2, 0, 1, 2, 0]
+  expect (released is not none) == (search.tail_size == 7)
+}

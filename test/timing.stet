@@ -24,7 +24,9 @@ pub fn deal(counts: [u32], avoid: [Pattern<Int>], size: Size, seed: Int) -> List
     generate_in_rounds(numbered(counts), avoid, size, edit rng) catch Impossible(failure) {
       failure.longest
     }
-  }) catch tasks.StopReport(_) { fail Failed { what, problem: "it took over a second" } }
+  }) catch tasks.StopReport(_) {
+    fail Failed { what, problem: "it took over a second" }
+  }
 
   check(what, sequence, counts, avoid)
   sequence
@@ -45,9 +47,14 @@ pub fn play(
   run = tasks.isolated(tasks.Limits { cpu: :total(limit) }, () => {
     var grower = Grower<Int>.in_rounds(numbered(counts), avoid, tail_size)
     var rng = random.new(seed), released = List<Int>()
-    while released.size < count { released.push(grower.next(edit rng) catch _ { break }) }
+    while released.size < count {
+      released.push(grower.next(edit rng) catch _ { break })
+    }
+
     Run { released, tail: grower.tail() }
-  }) catch tasks.StopReport(_) { fail Failed { what, problem: "it took over {limit}" } }
+  }) catch tasks.StopReport(_) {
+    fail Failed { what, problem: "it took over {limit}" }
+  }
 
   check(what, run.released + run.tail, counts, avoid)
   run
