@@ -14,6 +14,7 @@ None.
 8. Every finished round has exactly my counts, and an unfinished one never goes over them, whatever was erased or picked on the way.
 9. A pick that's accepted releases exactly the symbol that I pointed at, once, and nothing else.
 10. A pick that's refused changes nothing: the same numbers then give the same sequence as if I had never asked.
+11. Whatever the seed, each of these rounds is dealt within a second: two symbols of 500 with never three alike in a row, four of 100 with no repeats up to 3, and four of 25 with no repeats or mirrors up to 1.
 
 ## Other rules
 - A mirror may have a symbol in its middle, so both `a b b a` and `a b c b a` are mirrors, with a block of 2.
@@ -26,6 +27,7 @@ None.
 - The step that releases a symbol may also rewrite the tail, so that symbol needn't be the one that `tail()` last showed first.
 - `next` and `generate` take one number from the generator for each step, even a step that erases.
 - A step's number, modulo the total weight of the symbols that are left, chooses among them in the order that they were listed. With counts, a symbol's weight is what its round has left of it.
+- With counts, once the sequence hasn't grown for 1,000 steps, about one step in eight goes to regrowing the end of the tail afresh, at the same odds. Those steps try symbols that the main search may have ruled out, and leave it where it was unless they make the sequence longer.
 - An erased symbol goes back to its own round, even if the next round had begun.
 - A symbol is only ruled out early if it can't lead to a longer sequence. So a sequence may end with the start of a round that could never be finished.
 - When I carry on, the symbols before the round under way matter only to the patterns. If those of the round under way make a whole round, a new one begins.

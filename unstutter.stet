@@ -13,6 +13,7 @@ import ./src/endings { block_too_long }
 import ./src/lottery { Lottery, too_many_symbols }
 import ./src/patterns { Code, is_clean }
 import ./src/rounds { find_excess, full_round, is_numbered, keeps_counts, quota_in }
+import ./src/scouts { Scouts }
 import ./src/search { Search, moved_to_front }
 import ./src/spelling { decoded, is_alphabet, spells, spells_patterns }
 import ./src/violations
@@ -97,11 +98,14 @@ pub CarryOnError is Shown {
 pub type Grower<T: Key + Copy + Owned> {
   symbols: List<T>,
   search: Search,
+  // Only a search with counts has these.
+  scouts: Scouts? = none,
   // These are only for claims, and a build drops them.
   pub readonly rules: ProofOnly<Rules<T>>,
   codebook: ProofOnly<Codebook<T>>,
 }
   claim @symbols.is_prefix_of(@codebook.alphabet()) and @symbols.size == @search.lottery.size()
+  claim if @scouts is some(scouts) { scouts.serve(@search) }
   claim follows(@search, @rules, @codebook.alphabet())
   claim @rules.allow(@released(), @revisable()) and @revisable().size <= @rules.tail_size
 
@@ -216,6 +220,7 @@ pub fn Grower.in_rounds(
   Grower {
     symbols: played.map(entry => entry.symbol),
     search: Search.new(full_round(coded_rounds), draft, tail_size, deck),
+    scouts: Scouts.new(),
     rules: proof_only(rules),
     codebook: proof_only(codebook),
   }
@@ -283,7 +288,7 @@ pub fn Grower.next(edit self, edit rng: Rng) -> T fails Stuck {
   claim never panics except [block_too_long]
 
   loop {
-    decreases (@search.room(), @search.steps_left())
+    decreases (@search.room(), @steps_left())
 
     if @step(rng.next()) is some(symbol) { return symbol }
   }
@@ -313,7 +318,12 @@ pub fn Grower.step(edit self, number: u64) -> T? fails Stuck {
   claim never panics except [block_too_long]
 
   proof stuck_alike(@search, @rules, @codebook.alphabet())
-  code = @search.step(number)
+  code = if edit @scouts is some(scouts) {
+    scouts.step(edit @search, number)
+  } else {
+    @search.step(number)
+  }
+
   proof keeps_rules(@search, @rules, @codebook.alphabet())
   @symbols[try code]
 }
@@ -352,6 +362,7 @@ pub fn Grower.pick(edit self, index: Int) -> T fails PickError {
 
   proof reordered_alike(@search, @rules, @codebook.alphabet(), index)
   code = @search.pick(index)
+  if edit @scouts is some(scouts) { scouts = Scouts.new() }
   proof keeps_rules(@search, @rules, @codebook.alphabet())
   proof stays_stuck(@rules, before, tail[index], tail.size)
   @symbols[code]
@@ -446,7 +457,7 @@ fn fill_tail<T: Key + Copy + Owned>(take grower: Grower<T>, edit rng: Rng) -> Li
 
   while grower.search.tail.size < grower.search.tail_size {
     invariant grower.rules == rules and grower.released().size == 0
-    decreases (grower.search.room(), grower.search.steps_left())
+    decreases (grower.search.room(), grower.steps_left())
 
     _ = grower.step(rng.next()) catch _ { fail Impossible { longest: grower.tail() } }
   }
@@ -587,4 +598,6 @@ pub spec fn Grower.is_stuck(self) -> Bool {
 }
 
 // No more steps than this can pass before the sequence grows or it's stuck.
-pub spec fn Grower.steps_left(self) -> Int { @search.steps_left() }
+pub spec fn Grower.steps_left(self) -> Int {
+  if @scouts is some(scouts) { scouts.steps_left(@search) } else { @search.steps_left() }
+}

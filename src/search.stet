@@ -131,7 +131,8 @@ pub fn Search.step(edit self, number: u64) -> Code? fails Stuck {
 }
 
 // Adds the code to the draft or rules it out, and returns the code that left the tail, if any did.
-fn Search.try_code(edit self, code: Code) -> Code? {
+// It's inline since most steps come here.
+inline fn Search.try_code(edit self, code: Code) -> Code? {
   proved require @may_try(code)
   spec longer = (old self).released() + (old self).draft.open() + [code]
   spec fits = is_clean(longer, (old self).draft.patterns)

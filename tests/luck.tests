@@ -1,6 +1,6 @@
 // An easy round has to be quick with any seed, and not just with most.
 import random
-import unstutter { Grower, Pattern, between, up_to }
+import unstutter { Grower, Pattern, between, first_excess, first_violation, up_to }
 import ./excess { letters }
 
 // Patterns that leave plenty of even rounds, and the fewest symbols that they need for that.
@@ -36,11 +36,23 @@ test "whatever the seed, an easy round doesn't take long" (
   var rng = random.new(seed)
   for _ in 0..4 {
     var grower = Grower<Char>.in_rounds(counts, ease.patterns(), tail_size: size), steps = 0
-    while grower.tail_length() < size and steps < 500_000 {
+    while grower.tail_length() < size and steps < 2_000_000 {
       _ = grower.step(rng.next())
       steps += 1
     }
 
     expect grower.tail_length() == size
   }
+}
+
+test "a pick may come at any step of a long search" {
+  counts = letters([30, 30])
+  avoid = Ease.no_triples.patterns()
+  var grower = Grower<Char>.in_rounds(counts, avoid, tail_size: 60), rng = random.new(1)
+
+  // The number 0 leads a long way into a dead end.
+  for _ in 0..50 * each(22..40) { expect grower.step(0) is none }
+  var played: List<Char> = [grower.pick(0)]
+  for _ in 0..60 { played.push(grower.next(edit rng)) }
+  expect first_violation(played, avoid) is none and first_excess(played, counts) is none
 }

@@ -126,6 +126,10 @@ pub type PlainGrower {
   dead_ends: Set<List<Note>> = Set(),
   // Where the rounds begin, if the weights are counts.
   rounds_start: Size?,
+  // The steps since the sequence last grew, or a note was picked.
+  idle_steps: Size = 0,
+  // With counts, the real one starts other tries once the sequence hasn't grown for 1,000 steps.
+  pub readonly has_stalled: Bool = false,
 }
 
 pub data NoWayOn {}
@@ -147,6 +151,8 @@ fn PlainGrower.bag(self) -> List<Note> {
 }
 
 pub fn PlainGrower.step(edit self, number: u64) -> Note? {
+  if @rounds_start is not none and @idle_steps > 1000 { @has_stalled = true }
+  @idle_steps += 1
   bag = @bag().filter(note => not @dead_ends.has(@attempt + [note]))
   if bag.is_empty() {
     if @attempt == @released { fail NoWayOn {} }
@@ -162,19 +168,25 @@ pub fn PlainGrower.step(edit self, number: u64) -> Note? {
   }
 
   @attempt = longer
-  if @attempt.size > @released.size + @tail.size { @tail = copy @attempt[@released.size..] }
+  if @attempt.size > @released.size + @tail.size {
+    @tail = copy @attempt[@released.size..]
+    @idle_steps = 0
+  }
+
   if @tail.size <= @tail_size { return none }
   note = @tail.remove(0)
   @released.push(note)
   note
 }
 
-// Takes one step, or steps with the same number until the sequence is longer.
+// Takes one step, or steps with the same number until the sequence is longer, as it does if it has
+// stalled.
 pub fn PlainGrower.advance(edit self, number: u64, until_longer: Bool) -> Note? {
   size = @tail.size
   loop {
     released = @step(number)
-    if not until_longer or released is not none or @tail.size > size { return released }
+    if released is not none or @tail.size > size { return released }
+    if not until_longer and not @has_stalled { return none }
   }
 }
 
@@ -192,5 +204,7 @@ pub fn PlainGrower.pick(edit self, index: Int) -> Note {
   @tail = others
   @attempt = sequence
   @dead_ends.clear()
+  @idle_steps = 0
+  @has_stalled = false
   note
 }

@@ -2,7 +2,7 @@ import random
 import unstutter { Grower, Pattern, PickError, Stuck, Weighted, evenly, up_to }
 import ./excess { letters }
 import ./model { Note, PlainGrower, Rule, Small, TailSize }
-import ./rounds { advance, no_doubles }
+import ./rounds { advance_both, may_skip, no_doubles }
 
 // Takes a step for each number, none of which may release anything.
 fn grown(take grower: Grower<Char>, numbers: [u64]) -> Grower<Char> {
@@ -134,14 +134,8 @@ fn check_picks(
       }
 
       expect grower.pick(index) == expected
-    } else {
-      number = rng.next()
-      expected = plain.advance(number, until_longer) catch _ {
-        expect advance(edit grower, number, until_longer) fails Stuck {}
-        continue
-      }
-
-      expect advance(edit grower, number, until_longer) == expected
+    } else if advance_both(edit grower, edit plain, rng.next(), until_longer) == :parted {
+      return refusals
     }
   }
 
@@ -173,9 +167,7 @@ fn check_picks_in_rounds(
 ) -> Set<PickError> {
   grower = Grower<Note>.in_rounds(model.as_counts(symbols), avoid, tail_size, start, under_way)
   plain = PlainGrower.new(symbols, avoid, tail_size, start, rounds_start: start.size - under_way)
-  may_skip =
-    symbols.any(entry => not model.violations([entry.symbol, entry.symbol], avoid).is_empty())
-  check_picks(grower, plain, may_skip, seed)
+  check_picks(grower, plain, may_skip(symbols, avoid), seed)
 }
 
 test "with counts, steps and picks do what they would to a plain grower" (

@@ -74,7 +74,7 @@ test "counts are refused as weights are" {
   expect generate_in_rounds(twice, [], size, edit rng) fails SetupError.duplicate_symbol(1)
 }
 
-pub fn advance(edit grower: Grower<Note>, number: u64, until_longer: Bool) -> Note? {
+fn advance(edit grower: Grower<Note>, number: u64, until_longer: Bool) -> Note? {
   size = grower.tail().size
   loop {
     released = grower.step(number)
@@ -82,9 +82,39 @@ pub fn advance(edit grower: Grower<Note>, number: u64, until_longer: Bool) -> No
   }
 }
 
-// Gives both growers the same numbers. Where a double is forbidden, the real one may skip a dead
-// end that the plain one searches. So there, both keep one number until the sequence grows, and
-// then have to agree.
+// Where a double is forbidden, the real grower may skip a dead end that the plain one searches.
+pub fn may_skip(symbols: [Weighted<Note>], avoid: [Pattern<Note>]) -> Bool {
+  symbols.any(entry => not model.violations([entry.symbol, entry.symbol], avoid).is_empty())
+}
+
+pub type Outcome = alike | both_stuck | parted
+
+// Gives both growers the number, for one step or until the sequence grows, and they have to agree.
+// After a stall they may find different ways on, but either both find one or neither does.
+pub fn advance_both(
+  edit grower: Grower<Note>,
+  edit plain: PlainGrower,
+  number: u64,
+  until_longer: Bool,
+) -> Outcome {
+  expected = plain.advance(number, until_longer) catch _ {
+    expect advance(edit grower, number, until_longer or plain.has_stalled) fails Stuck {}
+    expect grower.tail() == plain.tail
+    return :both_stuck
+  }
+
+  released = advance(edit grower, number, until_longer or plain.has_stalled)
+  if plain.has_stalled {
+    expect (released is none) == (expected is none) and grower.tail_length() == plain.tail.size
+    return :parted
+  }
+
+  expect released == expected and grower.tail() == plain.tail
+  :alike
+}
+
+// Gives both growers the same numbers. Where the real one may skip, both keep one number until the
+// sequence grows.
 pub fn check_against_bag(
   symbols: [Weighted<Note>],
   avoid: [Pattern<Note>],
@@ -96,21 +126,11 @@ pub fn check_against_bag(
   var grower = Grower<Note>.in_rounds(model.as_counts(symbols), avoid, tail_size, start, under_way)
   var plain =
     PlainGrower.new(symbols, avoid, tail_size, start, rounds_start: start.size - under_way)
-  may_skip =
-    symbols.any(entry => not model.violations([entry.symbol, entry.symbol], avoid).is_empty())
+  until_longer = may_skip(symbols, avoid)
   var rng = random.new(seed)
   while plain.released.size < start.size + 16 {
-    number = rng.next()
-    expected = plain.advance(number, may_skip) catch _ {
-      expect advance(edit grower, number, may_skip) fails Stuck {}
-      break
-    }
-
-    expect advance(edit grower, number, may_skip) == expected
-    expect grower.tail() == plain.tail
+    if advance_both(edit grower, edit plain, rng.next(), until_longer) != :alike { break }
   }
-
-  expect grower.tail() == plain.tail
 }
 
 test "every number picks what it would from a bag of what the round has left" (
@@ -123,4 +143,12 @@ test "every number picks what it would from a bag of what the round has left" (
   avoid = rules.first_items(3).map(rule => rule.pattern())
   start = model.without_violations(notes.first_items(12), avoid)
   check_against_bag(model.playable(entries), avoid, tail_size, start, 0, seed)
+}
+
+test "after a stall, it's still stuck exactly when the plain grower is" {
+  symbols: List<Weighted<Note>> = [
+    Weighted { symbol: :a, weight: each(12, 15) },
+    Weighted { symbol: :b, weight: 6 },
+  ]
+  check_against_bag(symbols, [:repeat_times(3, up_to(1))], tail_size: 21, [], 0, seed: each(0..3))
 }
