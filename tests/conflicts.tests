@@ -1,0 +1,43 @@
+// Patterns that leave no way to finish a round, where trying every order would never end.
+import random { Rng }
+import unstutter { Grower, Pattern, between }
+import ./excess { letters }
+import ./model { Small }
+
+// Returns the tail once it's full or stuck, which mustn't take many steps.
+fn settled(take grower: Grower<Char>, tail_size: Size, edit rng: Rng) -> List<Char> {
+  var steps = 0
+  while grower.tail_length() < tail_size {
+    _ = grower.step(rng.next()) catch _ { break }
+    steps += 1
+    expect steps < 100_000
+  }
+
+  grower.tail()
+}
+
+type Count = u32 where 1 <= it <= 2
+type Multiple = Size where 1 <= it <= 3
+
+test "a rearrangement of whole rounds is seen coming, wherever the sequence is carried on from" (
+  counts: [Count; 9],
+  rounds: Multiple,
+  shorter: Small,
+  longer: Small,
+  seed: Int,
+) {
+  listed = letters(counts.map(count => u32(count)))
+  round = counts.sum(count => Int(count))
+  block = rounds * round
+  avoid: List<Pattern<Char>> = [:rearrangement(between(block - shorter, block + longer))]
+
+  var rng = random.new(seed)
+  longest = settled(Grower<Char>.in_rounds(listed, avoid, 2 * block), 2 * block, edit rng)
+  expect longest.size == 2 * block - 1
+
+  // The symbols before the first round belong to none, and can't be part of a rearrangement.
+  played = rng.below(longest.size + 1)
+  after = "wxy".char_list()[..rng.below(4)] + longest[..played]
+  later = Grower<Char>.in_rounds(listed, avoid, 2 * block, after, under_way: played % round)
+  expect settled(later, 2 * block, edit rng).size == longest.size - played
+}
