@@ -5,6 +5,7 @@ pub module
 part proofs/grower
 
 import random { Rng }
+import ./src/ceiling
 import ./src/codebook { Codebook }
 import ./src/counting
 import ./src/deck { Deck }
@@ -215,11 +216,12 @@ pub fn Grower.in_rounds(
   })
 
   deck = Deck.after(start, coded_rounds) else fail CarryOnError.does_not_fit
+  headroom = ceiling.headroom(start, coded, coded_rounds)
   spec rules = Rules { symbols: weights, avoid, tail_size, rounds: Rounds { counts, start: first } }
   proof plays_the_counted(codebook.alphabet(), counts, rules)
   Grower {
     symbols: played.map(entry => entry.symbol),
-    search: Search.new(full_round(coded_rounds), draft, tail_size, deck),
+    search: Search.new(full_round(coded_rounds), draft, tail_size, deck, headroom),
     scouts: Scouts.new(),
     rules: proof_only(rules),
     codebook: proof_only(codebook),

@@ -80,6 +80,53 @@ pub proof fn others_within_quota<T: Key + Owned>(
   others_add_up(rounds.counts, round, symbol)
 }
 
+// Each of several whole rounds has exactly its count, and another round begins after them.
+pub proof fn whole_rounds<T: Key + Owned>(
+  rounds: Rounds<T>,
+  sequence: [T],
+  from: Int,
+  times: Int,
+  symbol: T,
+) {
+  spec end = from + times * rounds.size()
+
+  require rounds.size() > 0, rounds.allow(sequence), times >= 0
+  require rounds.start <= from, rounds.start_of(from) == from, end <= sequence.size
+  decreases times
+
+  claim sequence[from..end].count_of(symbol) == times * rounds.quota(symbol)
+  claim rounds.start_of(end) == end
+
+  if times > 0 {
+    join = from + rounds.size()
+    same_round(rounds, from, join)
+    others_within_quota(rounds, sequence, from, join, symbol)
+    whole_rounds(rounds, sequence, join, times - 1, symbol)
+    prove sequence[from..end] == sequence[from..join] + sequence[join..end]
+  }
+}
+
+// Rounds that come straight after a whole one could have begun with it.
+pub proof fn one_round_earlier<T: Key + Owned>(
+  rounds: Rounds<T>,
+  earlier: Rounds<T>,
+  sequence: [T],
+) {
+  require rounds.size() > 0, rounds.start <= sequence.size, rounds.allow(sequence)
+  require earlier.counts == rounds.counts, earlier.start + rounds.size() == rounds.start
+  require earlier.allow(sequence[..rounds.start])
+  claim earlier.allow(sequence)
+
+  prove every at in 0..sequence.size { not earlier.is_excess(sequence, at) } by {
+    if at < rounds.start {
+      prove not earlier.is_excess(sequence[..rounds.start], at)
+    } else {
+      prove earlier.start_of(at) == rounds.start_of(at)
+      prove not rounds.is_excess(sequence, at)
+    }
+  }
+}
+
 proof fn others_add_up<T: Key + Owned>(counts: [Counted<T>], round: [T], symbol: T) {
   require every other: T { round.count_of(other) <= quota_in(counts, other) }
   decreases counts.size

@@ -4,6 +4,7 @@
 // longest path so far, and is only replaced by a longer one. So the caller never sees the sequence
 // shrink, and there's nothing to undo when the search is stuck or left unfinished. A pick reorders
 // the tail, and the search then starts again from its end.
+import ./ceiling { is_ceiling }
 import ./counting
 import ./crowding
 import ./dead_ends { Goal, are_dead_ends, can_reach }
@@ -49,6 +50,8 @@ pub type Search {
   pub readonly draft: Draft,
   // With counts, this follows the draft, and codes are drawn from it in place of the lottery.
   deck: Deck?,
+  // The most that the sequence could still grow, if the patterns and the counts conflict.
+  headroom: Int?,
   // How many codes at the start of the tail the draft still shares.
   shared: Size,
   // The codes that lead nowhere, for each open place in the draft and for the next place.
@@ -66,6 +69,9 @@ pub type Search {
   }
   claim every place, code in @draft.open() { not @ruled_out[place].codes.has(code) }
   claim are_dead_ends(@ruled_out.items(), @released(), @draft.open(), @goal())
+  claim if @headroom is some(room) {
+    is_ceiling(@sequence().size + room, @released(), @draft.patterns, @rounds())
+  }
   // What it keeps of the past depends on its settings, and not on how long the sequence is.
   claim @draft.remembered() <= 2 * @draft.reach + @tail_size
 
@@ -74,9 +80,14 @@ pub fn Search.new(
   take draft: Draft,
   tail_size: Size,
   take deck: Deck? = none,
+  headroom: Int? = none,
 ) -> Search {
   require draft.open().is_empty()
   proved require if deck is some(given) { follows(given, draft, lottery) }
+  proved require if headroom is some(room) {
+    is_ceiling(draft.released().size + room, draft.released(), draft.patterns, rounds_of(deck))
+  }
+
   proved require draft.remembered() <= draft.reach
   claim result.released() == (old draft).released() and result.tail.size == 0
   claim identical(result.lottery, old lottery) and result.draft.patterns == (old draft).patterns
@@ -88,6 +99,7 @@ pub fn Search.new(
     tail: Deque(),
     draft,
     deck,
+    headroom,
     shared: 0,
     ruled_out: Deque.of([CodeSet.new()]),
   }
@@ -121,6 +133,14 @@ pub fn Search.step(edit self, number: u64) -> Code? fails Stuck {
   }
 
   claim if fails { identical(self, old self) }
+
+  if @headroom == 0 {
+    prove every codes: List<Code> { not @is_continuation(codes) } by {
+      ceiling.stays_under(@sequence().size, @released(), codes, @draft.patterns, @rounds())
+    }
+
+    fail Stuck {}
+  }
 
   code = @draw(number) else {
     @back_up()
@@ -172,6 +192,17 @@ inline fn Search.try_code(edit self, code: Code) -> Code? {
   }
 
   proof dead_ends.survive_growth(@ruled_out.items(), @released(), @draft.open(), @goal())
+  if edit @headroom is some(room) {
+    proof ceiling.stays_under(
+      @sequence().size + room,
+      @released(),
+      @draft.open(),
+      @draft.patterns,
+      @rounds(),
+    )
+    room -= 1
+  }
+
   rewrite(edit @tail, @shared, @draft.open())
   @shared = @tail.size
   if @tail.size <= @tail_size { return none }
@@ -333,6 +364,7 @@ fn Search.back_up(edit self) fails Stuck {
 
   erased = @erase() else fail Stuck {}
   place = @draft.open().size
+  prove not can_reach(@released() + @draft.open()[..place] + [erased], @goal())
   @ruled_out[place].add(erased)
   proof lottery.only_so_many(@lottery, @ruled_out[place])
   proof progress.backing_up(@space(), (old self).ruled_out.items(), @ruled_out.items())
@@ -340,6 +372,16 @@ fn Search.back_up(edit self) fails Stuck {
 
 // Erases the draft's last code and returns it, or none if they've all been released.
 fn Search.erase(edit self) -> Code? {
+  claim if result is some(code) {
+    (old self).draft.open() == @draft.open() + [code]
+      and identical(@ruled_out.items(), (old self).ruled_out.items()[..@ruled_out.size])
+  } else {
+    @draft.open().size == 0 and identical(self, old self)
+  }
+
+  claim @released() == (old self).released() and @tail.items() == old @tail.items()
+  claim @has_settings_of(old self)
+
   erased = try @draft.pop()
   if edit @deck is some(deck) { deck.take_back(erased) }
   @ruled_out.pop_back()

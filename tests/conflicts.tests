@@ -41,3 +41,21 @@ test "a rearrangement of whole rounds is seen coming, wherever the sequence is c
   later = Grower<Char>.in_rounds(listed, avoid, 2 * block, after, under_way: played % round)
   expect settled(later, 2 * block, edit rng).size == longest.size - played
 }
+
+test "what came before only brings the limit closer if it was a whole round" {
+  counts = letters([1, 1, 1, 1])
+  avoid: List<Pattern<Char>> = [:rearrangement(between(4, 4))]
+  cases: List<(Text, Size)> = [("abcd", 3), ("bcd", 7), ("abcc", 7), ("abcdx", 7), ("xabcd", 3)]
+  (after, expected) = cases[each(0..5)]
+  var rng = random.new(1)
+  grower = Grower<Char>.in_rounds(counts, avoid, tail_size: 20, after: after.char_list())
+  expect settled(grower, 20, edit rng).size == expected
+}
+
+test "the largest blocks and counts are fine" {
+  most = u32.max_value()
+  avoid: List<Pattern<Char>> = [:rearrangement(between(each(1 << 33, 1 << 56), 1 << 56))]
+  var rng = random.new(1)
+  grower = Grower<Char>.in_rounds(letters([each(1, most), 1]), avoid, tail_size: 20)
+  expect settled(grower, 20, edit rng).size == 20
+}

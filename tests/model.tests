@@ -150,6 +150,15 @@ fn PlainGrower.bag(self) -> List<Note> {
   bag_after(@attempt[from..], as_counts(@symbols)) else panic("each note came from the bag")
 }
 
+// Whether the patterns forbid rearranging some whole number of rounds.
+pub fn PlainGrower.has_conflict(self) -> Bool {
+  round = @symbols.sum(entry => Int(entry.weight))
+  @rounds_start is not none and @avoid.any(pattern => {
+    :rearrangement(blocks) = pattern else return false
+    any block in blocks.shortest..=blocks.longest { block % round == 0 }
+  })
+}
+
 pub fn PlainGrower.step(edit self, number: u64) -> Note? {
   if @rounds_start is not none and @idle_steps > 1000 { @has_stalled = true }
   @idle_steps += 1

@@ -103,7 +103,13 @@ pub fn advance_both(
     return :both_stuck
   }
 
-  released = advance(edit grower, number, until_longer or plain.has_stalled)
+  released = advance(edit grower, number, until_longer or plain.has_stalled) catch _ {
+    // The real one may see a conflict at once, which the plain one has to search for.
+    expect plain.has_conflict() and expected is none and grower.tail() == plain.tail
+    expect plain.advance(number, until_longer: true) fails model.NoWayOn {}
+    return :both_stuck
+  }
+
   if plain.has_stalled {
     expect (released is none) == (expected is none) and grower.tail_length() == plain.tail.size
     return :parted

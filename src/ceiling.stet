@@ -1,0 +1,140 @@
+// Works out when the patterns and the counts conflict, so that no sequence gets past some length. A
+// search could only find that out by trying every order of every round before it.
+import ./counting
+import ./patterns { Code, Pattern, is_clean, matches }
+import ./rounds { Rounds, find_excess, full_round, is_numbered, keeps_counts }
+
+// Returns the most codes that could follow these, or none if it knows of no limit.
+pub fn headroom(codes: [Code], patterns: [Pattern<Code>], rounds: Rounds<Code>) -> Int? {
+  proved require is_numbered(rounds) and rounds.size() > 0 and rounds.start <= codes.size
+  claim if result is some(room) { is_ceiling(codes.size + room, codes, patterns, rounds) }
+
+  // Some whole rounds are always a rearrangement of as many before them.
+  size = full_round(rounds).total()
+  block = try patterns.filter_map(pattern => block_of_rounds(pattern, size)).min()
+  first = first_round(codes, rounds)
+  prove every longer: Sequence {
+    if codes.is_prefix_of(longer.codes)
+        and rounds.allow(longer.codes)
+        and longer.codes.size >= first + 2 * block {
+      not is_clean(longer.codes, patterns)
+    }
+  } by {
+    rounds_rearrange(Rounds { ..rounds, start: first }, longer.codes, block, patterns)
+  }
+
+  first + 2 * block - 1 - codes.size
+}
+
+// The shortest block that the pattern forbids rearranging and that's a whole number of rounds.
+fn block_of_rounds(pattern: Pattern<Code>, round: Int) -> Size? {
+  proved require round > 0
+  claim if result is some(block) { block % round == 0 and forbids_rearranging(pattern, block) }
+
+  :rearrangement(blocks) = pattern else return none
+  if round > blocks.longest { return none }
+  block = blocks.shortest.round_up(round)
+  if block <= blocks.longest { block } else { none }
+}
+
+// Where the rounds would begin if they included the whole ones that come just before their start,
+// as those of an earlier Grower do.
+fn first_round(codes: [Code], rounds: Rounds<Code>) -> Size {
+  proved require is_numbered(rounds) and rounds.size() > 0 and rounds.start <= codes.size
+  claim result <= rounds.start and could_begin_at(result, codes, rounds)
+
+  size = full_round(rounds).total()
+  var first = rounds.start
+  while first >= size {
+    invariant first <= rounds.start and could_begin_at(first, codes, rounds)
+
+    earlier = Rounds { counts: copy rounds.counts, start: first - size }
+    if find_excess(codes[..first], earlier) is not none { break }
+    prove every longer: Sequence {
+      if codes.is_prefix_of(longer.codes) and rounds.allow(longer.codes) {
+        earlier.allow(longer.codes)
+      }
+    } by {
+      counting.one_round_earlier(Rounds { ..rounds, start: first }, earlier, longer.codes)
+    }
+
+    first -= size
+  }
+
+  first
+}
+
+proof fn rounds_rearrange(
+  rounds: Rounds<Code>,
+  codes: [Code],
+  block: Int,
+  patterns: [Pattern<Code>],
+) {
+  require rounds.size() > 0, rounds.allow(codes), rounds.start + 2 * block <= codes.size
+  require block % rounds.size() == 0,
+    any pattern in patterns { forbids_rearranging(pattern, block) }
+  claim not is_clean(codes, patterns)
+
+  middle = rounds.start + block
+  first = codes[rounds.start..middle]
+  second = codes[middle..middle + block]
+  prove every code: Code { first.count_of(code) == second.count_of(code) } by {
+    counting.whole_rounds(rounds, codes, rounds.start, block / rounds.size(), code)
+    counting.whole_rounds(rounds, codes, middle, block / rounds.size(), code)
+  }
+
+  prove is_permutation(first, second)
+  both = codes[rounds.start..middle + block]
+  prove both[..block] == first and both[block..] == second
+  prove any pattern in patterns { matches(pattern, both) }
+}
+
+// The claims above are written in terms of these definitions.
+
+// Unlike a List, this can be of any length.
+pub spec data Sequence { codes: List<Code> }
+
+// Whether no valid sequence that begins with these codes is longer than `size`.
+pub spec fn is_ceiling(
+  size: Int,
+  codes: [Code],
+  patterns: [Pattern<Code>],
+  rounds: Rounds<Code>?,
+) -> Bool {
+  every longer: Sequence {
+    if codes.is_prefix_of(longer.codes)
+        and is_clean(longer.codes, patterns)
+        and keeps_counts(longer.codes, rounds) {
+      longer.codes.size <= size
+    }
+  }
+}
+
+pub proof fn stays_under(
+  size: Int,
+  codes: [Code],
+  ending: [Code],
+  patterns: [Pattern<Code>],
+  rounds: Rounds<Code>?,
+) {
+  require is_ceiling(size, codes, patterns, rounds)
+  claim if is_clean(codes + ending, patterns) and keeps_counts(codes + ending, rounds) {
+    codes.size + ending.size <= size
+  }
+
+  longer = Sequence { codes: codes + ending }
+  prove codes.is_prefix_of(longer.codes)
+}
+
+spec fn forbids_rearranging(pattern: Pattern<Code>, block: Int) -> Bool {
+  pattern is :rearrangement(blocks) and blocks.shortest <= block <= blocks.longest
+}
+
+// Whether all that keeps the counts after these codes would keep them from `first` on.
+spec fn could_begin_at(first: Size, codes: [Code], rounds: Rounds<Code>) -> Bool {
+  every longer: Sequence {
+    if codes.is_prefix_of(longer.codes) and rounds.allow(longer.codes) {
+      Rounds { ..rounds, start: first }.allow(longer.codes)
+    }
+  }
+}
