@@ -22,4 +22,47 @@ fn rearranged_rounds() {
   if endless.released.size != 100_000 { panic("shorter rearrangements got it stuck") }
 }
 
-fn main() { rearranged_rounds() }
+const no_doubles: List<Pattern<Int>> = [:repeat(up_to(1))]
+
+fn banning(symbols: [Int]) -> List<Pattern<Int>> {
+  symbols.map(symbol => Pattern<Int>.phrase([symbol]))
+}
+
+fn banned_songs() {
+  others = List.filled_by(19, at => at + 1)
+  if timing.deal(once_each(20), banning([0]), 20, seed: 1).sorted() != others {
+    panic("the longest isn't the other songs")
+  }
+
+  stuck = timing.play(once_each(20), banning([0]), 20, 1, seed: 1)
+  if not stuck.released.is_empty() or stuck.tail.sorted() != others {
+    panic("it isn't stuck with the other songs")
+  }
+
+  check_longest(once_each(1000), no_doubles + banning([0, 500, 999]), 1000, expected: 997)
+  if timing.deal([3, 1, 2], no_doubles + banning([2]), 6, seed: 1) != [0, 1, 0] {
+    panic("the longest isn't a b a")
+  }
+}
+
+// In a round of 1,000, the banned symbols and the others have `apiece` each, and a star has the
+// rest.
+fn check_banned(banned: Size, others: Size, apiece: Size) {
+  hits = 1000 - banned - others
+  counts = List.filled((banned + others) / apiece, u32(apiece)) + [u32(hits)]
+  bans = banning(List.filled_by(banned / apiece, symbol => symbol))
+  check_longest(counts, bans, 1000, expected: hits + others)
+  check_longest(counts, bans + no_doubles, 1000, expected: min(hits + others, 2 * others + 1))
+}
+
+fn main() {
+  rearranged_rounds()
+  banned_songs()
+  for banned in [10, 200, 400, 600, 900] {
+    for share in [0, 30, 45, 50, 55, 70] {
+      for apiece in [1, 10] {
+        check_banned(banned, (1000 - banned) * share / 1000 * 10, apiece)
+      }
+    }
+  }
+}
