@@ -1,6 +1,6 @@
 // Patterns that leave no way to finish a round, where trying every order would never end.
 import random { Rng }
-import unstutter { Grower, Pattern, between }
+import unstutter { Grower, Pattern, between, up_to }
 import ./excess { letters }
 import ./model { Small }
 
@@ -58,4 +58,26 @@ test "the largest blocks and counts are fine" {
   var rng = random.new(1)
   grower = Grower<Char>.in_rounds(letters([each(1, most), 1]), avoid, tail_size: 20)
   expect settled(grower, 20, edit rng).size == 20
+}
+
+type Many = u32 where it <= 40
+
+test "with symbols banned, it plays all that it can of the others" (
+  entries: [(Many, Bool); 6],
+  no_doubles: Bool,
+  seed: Int,
+) {
+  // A seventh symbol is always banned.
+  counts = letters(entries.map(((count, _)) => u32(count)) + [u32(1)])
+  var avoid: List<Pattern<Char>> = [:phrase(['g'])], allowed: List<Int> = [0]
+  if no_doubles { avoid.push(:repeat(up_to(1))) }
+  for at, (count, is_banned) in entries {
+    if is_banned { avoid.push(:phrase([counts[at].symbol])) } else { allowed.push(count) }
+  }
+
+  all = allowed.sum()
+  others = all - (allowed.max() else panic("it has a 0"))
+  var rng = random.new(seed)
+  longest = settled(Grower<Char>.in_rounds(counts, avoid, tail_size: 300), 300, edit rng)
+  expect longest.size == if no_doubles { min(all, 2 * others + 1) } else { all }
 }
