@@ -33,7 +33,8 @@ None.
 - When I carry on, the symbols before the round under way matter only to the patterns. If those of the round under way make a whole round, a new one begins.
 - If several things are wrong when I carry on in rounds, I'm told of the counts first, then of a pattern in the earlier sequence, and then of the round under way.
 - Memory doesn't grow with the size of a count, or with the rounds played.
-- If only the same symbol twice in a row is forbidden, one round of up to 1,000 symbols takes under a second, whatever the counts, and even if it's impossible.
+- A phrase of one symbol bans it. If that symbol has a count, it keeps its places and is tried at its usual odds, so the first round is never finished. I'm told that it's stuck as soon as the others are used up.
+- If nothing is forbidden but single symbols, and the same symbol twice in a row, one round of up to 1,000 symbols takes under a second, whatever the counts, and even if it's impossible.
 - If a rearrangement of a whole number of rounds is forbidden, I'm told that it's stuck as soon as the sequence is one short of twice that many rounds. When I carry on, whole rounds just before the round under way count toward that.
 - I can pick a symbol by its index in the tail as I would read it, at any time between calls. It takes no random number. The others stay in their order, and the tail fills up again before a step releases anything more.
 - A pick is refused exactly when the tail has no such index, or when what was released, then the picked symbol, and then the rest of the tail would have a pattern or go over a count. If several of those apply, I'm told of the first.

@@ -80,6 +80,8 @@ A count is a u32, and a symbol with 0 is never played. A try's odds are in propo
 
 **Don't forbid a rearrangement that's a whole number of rounds long.** Every round is a rearrangement of the one before. So with 8 songs once each and `:rearrangement(up_to(8))`, the second round can never be finished: you get 15 songs, and then `Stuck` or `Impossible`, however long the tail is. A block of 16 stops the fourth round in the same way. Keep the blocks shorter than a round, as with `up_to(7)`, or between its multiples, as with `between(9, 15)`.
 
+**To leave a symbol out, give it a count of 0.** If you ban it with a phrase of just that symbol, it keeps its places, so the first round can never be finished. You get as many of the others as your patterns allow, and then `Stuck` or `Impossible`.
+
 ## Picking from the tail
 If you show the tail as an "up next" list, `pick` plays one of its symbols now. It works with weights and with counts, at any time between calls, even once it's stuck.
 

@@ -215,7 +215,7 @@ pub fn Grower.in_rounds(
     start: first,
   })
 
-  deck = Deck.after(start, coded_rounds) else fail CarryOnError.does_not_fit
+  deck = Deck.after(start, coded_rounds, coded) else fail CarryOnError.does_not_fit
   headroom = ceiling.headroom(start, coded, coded_rounds)
   spec rules = Rules { symbols: weights, avoid, tail_size, rounds: Rounds { counts, start: first } }
   proof plays_the_counted(codebook.alphabet(), counts, rules)

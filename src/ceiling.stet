@@ -1,5 +1,6 @@
 // Works out when the patterns and the counts conflict, so that no sequence gets past some length. A
 // search could only find that out by trying every order of every round before it.
+import ./bans { banned_tickets }
 import ./counting
 import ./patterns { Code, Pattern, is_clean, matches }
 import ./rounds { Rounds, find_excess, full_round, is_numbered, keeps_counts }
@@ -9,9 +10,39 @@ pub fn headroom(codes: [Code], patterns: [Pattern<Code>], rounds: Rounds<Code>) 
   proved require is_numbered(rounds) and rounds.size() > 0 and rounds.start <= codes.size
   claim if result is some(room) { is_ceiling(codes.size + room, codes, patterns, rounds) }
 
-  // Some whole rounds are always a rearrangement of as many before them.
-  size = full_round(rounds).total()
-  block = try patterns.filter_map(pattern => block_of_rounds(pattern, size)).min()
+  // A ban stops the first round short of its end, which is the earliest that a rearrangement could.
+  size =
+    try (banned_ceiling(codes, patterns, rounds) else rearranged_ceiling(codes, patterns, rounds))
+  size - codes.size
+}
+
+// A round with a banned code can't be finished.
+fn banned_ceiling(codes: [Code], patterns: [Pattern<Code>], rounds: Rounds<Code>) -> Int? {
+  proved require is_numbered(rounds) and rounds.size() > 0
+  claim if result is some(size) { size >= 0 and is_ceiling(size, codes, patterns, rounds) }
+
+  banned = banned_tickets(rounds, patterns).total()
+  if banned == 0 { return none }
+
+  playable = full_round(rounds).total() - banned
+  prove every longer: Sequence {
+    if is_clean(longer.codes, patterns) and rounds.allow(longer.codes) {
+      longer.codes.size <= rounds.start + playable
+    }
+  } by {
+    bans.first_round_falls_short(rounds, patterns, longer.codes)
+  }
+
+  rounds.start.checked_add(playable)
+}
+
+// Some whole rounds are always a rearrangement of as many before them.
+fn rearranged_ceiling(codes: [Code], patterns: [Pattern<Code>], rounds: Rounds<Code>) -> Int? {
+  proved require is_numbered(rounds) and rounds.size() > 0 and rounds.start <= codes.size
+  claim if result is some(size) { size >= 0 and is_ceiling(size, codes, patterns, rounds) }
+
+  round = full_round(rounds).total()
+  block = try patterns.filter_map(pattern => block_of_rounds(pattern, round)).min()
   first = first_round(codes, rounds)
   prove every longer: Sequence {
     if codes.is_prefix_of(longer.codes)
@@ -23,7 +54,7 @@ pub fn headroom(codes: [Code], patterns: [Pattern<Code>], rounds: Rounds<Code>) 
     rounds_rearrange(Rounds { ..rounds, start: first }, longer.codes, block, patterns)
   }
 
-  first + 2 * block - 1 - codes.size
+  first + 2 * block - 1
 }
 
 // The shortest block that the pattern forbids rearranging and that's a whole number of rounds.

@@ -127,7 +127,7 @@ pub proof fn one_round_earlier<T: Key + Owned>(
   }
 }
 
-proof fn others_add_up<T: Key + Owned>(counts: [Counted<T>], round: [T], symbol: T) {
+pub proof fn others_add_up<T: Key + Owned>(counts: [Counted<T>], round: [T], symbol: T) {
   require every other: T { round.count_of(other) <= quota_in(counts, other) }
   decreases counts.size
   claim round.size - round.count_of(symbol)

@@ -1,5 +1,6 @@
 // Why a draft leads nowhere if a code that can't be doubled has too few others to keep it apart.
 // Nothing here runs.
+import ./bans { playable_others }
 import ./counting
 import ./dead_ends { Goal, can_reach }
 import ./patterns { Code, Pattern, is_clean, matches }
@@ -12,6 +13,7 @@ pub spec fn forbids_double(patterns: [Pattern<Code>], code: Code) -> Bool {
 // Whether the code is crowded in the next `wanted` places, by the end of this round or the next.
 pub spec fn is_crowded_within(
   rounds: Rounds<Code>,
+  patterns: [Pattern<Code>],
   codes: [Code],
   wanted: Int,
   code: Code,
@@ -19,15 +21,16 @@ pub spec fn is_crowded_within(
 ) -> Bool {
   from = rounds.start_of(codes.size)
   end = codes.size + wanted
-  is_crowded(rounds, codes, from, min(end, from + rounds.size()), code, was_last)
+  is_crowded(rounds, patterns, codes, from, min(end, from + rounds.size()), code, was_last)
     or (from + 2 * rounds.size() <= end
-      and is_crowded(rounds, codes, from, from + 2 * rounds.size(), code, was_last))
+      and is_crowded(rounds, patterns, codes, from, from + 2 * rounds.size(), code, was_last))
 }
 
 // The stretch `from..end` begins a round and is at most two long. The code is crowded if the rest
 // of that stretch is longer than the other codes can fill by taking turns with it.
 spec fn is_crowded(
   rounds: Rounds<Code>,
+  patterns: [Pattern<Code>],
   codes: [Code],
   from: Int,
   end: Int,
@@ -36,13 +39,22 @@ spec fn is_crowded(
 ) -> Bool {
   0 <= from <= codes.size
     and end - codes.size
-      > 2 * (most_others(rounds, end - from, code) - others_in(codes[from..], code))
+      > 2 * (most_others(rounds, patterns, end - from, code) - others_in(codes[from..], code))
         + Int(not was_last)
 }
 
-spec fn most_others(rounds: Rounds<Code>, places: Int, code: Code) -> Int {
-  each_round = rounds.size() - rounds.quota(code)
-  if places <= rounds.size() { each_round } else { 2 * each_round }
+// Bans only matter within one round, since they leave no way into a second.
+spec fn most_others(
+  rounds: Rounds<Code>,
+  patterns: [Pattern<Code>],
+  places: Int,
+  code: Code,
+) -> Int {
+  if places <= rounds.size() {
+    playable_others(rounds, patterns, code)
+  } else {
+    2 * (rounds.size() - rounds.quota(code))
+  }
 }
 
 spec fn others_in(codes: [Code], code: Code) -> Int { codes.size - codes.count_of(code) }
@@ -60,7 +72,7 @@ pub proof fn leads_nowhere(
     codes.size <= goal.size
   require not was_last or codes.last() == code
   claim if forbids_double(goal.patterns, code)
-      and is_crowded_within(rounds, codes, goal.size - codes.size, code, was_last) {
+      and is_crowded_within(rounds, goal.patterns, codes, goal.size - codes.size, code, was_last) {
     not can_reach(codes, goal)
   }
 
@@ -89,11 +101,13 @@ proof fn stays_crowded(
   require rounds.start_of(from) == from, end <= from + 2 * rounds.size()
   require not was_last or codes.last() == code
   decreases end - codes.size
-  claim if is_crowded(rounds, codes, from, end, code, was_last) { not can_reach(codes, goal) }
+  claim if is_crowded(rounds, goal.patterns, codes, from, end, code, was_last) {
+    not can_reach(codes, goal)
+  }
 
   if codes.size == end {
-    if rounds.allow(codes) { no_more_others(rounds, codes, from, code) }
-  } else if is_crowded(rounds, codes, from, end, code, was_last) {
+    if goal.allows(codes) { no_more_others(rounds, goal.patterns, codes, from, code) }
+  } else if is_crowded(rounds, goal.patterns, codes, from, end, code, was_last) {
     prove every next: Code { not can_reach(codes + [next], goal) } by {
       if was_last and next == code {
         double_is_unclean(codes, code, goal.patterns)
@@ -104,12 +118,22 @@ proof fn stays_crowded(
   }
 }
 
-proof fn no_more_others(rounds: Rounds<Code>, codes: [Code], from: Int, code: Code) {
-  require rounds.size() > 0, rounds.allow(codes), rounds.start_of(from) == from
+proof fn no_more_others(
+  rounds: Rounds<Code>,
+  patterns: [Pattern<Code>],
+  codes: [Code],
+  from: Int,
+  code: Code,
+) {
+  require rounds.size() > 0,
+    rounds.allow(codes),
+    is_clean(codes, patterns),
+    rounds.start_of(from) == from
   require rounds.start <= from <= codes.size <= from + 2 * rounds.size()
-  claim others_in(codes[from..], code) <= most_others(rounds, codes.size - from, code)
+  claim others_in(codes[from..], code) <= most_others(rounds, patterns, codes.size - from, code)
 
   join = min(codes.size, from + rounds.size())
+  bans.others_within_playable(rounds, patterns, codes, from, join, code)
   counting.others_within_quota(rounds, codes, from, join, code)
   if join < codes.size {
     counting.others_within_quota(rounds, codes, join, codes.size, code)

@@ -1,8 +1,9 @@
 // Keeps track of what the round under way has left of each code, as codes are dealt and taken back.
+import ./bans { are_banned_tickets, banned_tickets, is_banned }
 import ./counting
 import ./crowding
 import ./lottery { Lottery }
-import ./patterns { Code }
+import ./patterns { Code, Pattern }
 import ./rounds { Rounds, find_excess, full_round, is_numbered }
 
 // A finished round always holds exactly its counts, so nothing has to be remembered about it.
@@ -10,8 +11,11 @@ pub type Deck {
   full: Lottery,
   // A ticket for each code that's still to come. A new round begins as soon as one is finished.
   pub readonly left: Lottery,
+  // Those of a round's tickets that can never be played.
+  banned: Lottery,
   // These are only for claims. `dealt` is the whole sequence, including any part before the rounds.
   pub readonly rounds: ProofOnly<Rounds<Code>>,
+  pub readonly patterns: ProofOnly<List<Pattern<Code>>>,
   pub readonly dealt: ProofOnly<List<Code>>,
 }
   claim is_numbered(@rounds) and @rounds.start <= @dealt.size and @rounds.allow(@dealt)
@@ -20,13 +24,16 @@ pub type Deck {
   claim @left.total() == @rounds.start_of(@dealt.size) + @rounds.size() - @dealt.size
   claim every code in 0..@full.size() { @full.weight(code) == @rounds.quota(code) }
   claim every code in 0..@full.size() { @left.weight(code) == @rounds.left_after(@dealt, code) }
+  claim are_banned_tickets(@banned, @rounds, @patterns)
 
 // Returns the deck that's left after these codes, or none if those from `rounds.start` on don't fit
 // in one round.
-pub fn Deck.after(dealt: [Code], rounds: Rounds<Code>) -> Deck? {
+pub fn Deck.after(dealt: [Code], rounds: Rounds<Code>, patterns: [Pattern<Code>] = []) -> Deck? {
   proved require is_numbered(rounds) and rounds.size() > 0 and rounds.start <= dealt.size
   claim (result is not none) == rounds.can_carry_on(dealt)
-  claim if result is some(deck) { deck.rounds == rounds and deck.dealt == dealt }
+  claim if result is some(deck) {
+    deck.rounds == rounds and deck.patterns == patterns and deck.dealt == dealt
+  }
 
   full = full_round(rounds)
   under_way = dealt[rounds.start..]
@@ -45,7 +52,14 @@ pub fn Deck.after(dealt: [Code], rounds: Rounds<Code>) -> Deck? {
     }
   }
 
-  Deck { full, left: Lottery.new(left), rounds: proof_only(rounds), dealt: proof_only(dealt) }
+  Deck {
+    full,
+    left: Lottery.new(left),
+    banned: banned_tickets(rounds, patterns),
+    rounds: proof_only(rounds),
+    patterns: proof_only(patterns),
+    dealt: proof_only(dealt),
+  }
 }
 
 pub fn Deck.deal(edit self, code: Code) {
@@ -95,7 +109,7 @@ pub fn Deck.redealt(self, erased: [Code], codes: [Code]) -> Deck? {
   proved require every code in codes { code < @rounds.counts.size }
   claim (result is not none) == @rounds.allow(@dealt[..kept] + codes)
   claim if result is some(deck) {
-    deck.dealt == @dealt[..kept] + codes and deck.rounds == @rounds
+    deck.dealt == @dealt[..kept] + codes and deck.rounds == @rounds and deck.patterns == @patterns
   }
 
   var deck = copy self
@@ -117,27 +131,35 @@ pub fn Deck.redealt(self, erased: [Code], codes: [Code]) -> Deck? {
   deck
 }
 
+pub fn Deck.bans(self, code: Code) -> Bool {
+  proved require code < @rounds.counts.size
+  claim if result { is_banned(@patterns, code) }
+
+  @banned.weight(code) > 0
+}
+
 // Looks for a code that would have to come twice in a row if `wanted` more were dealt after `last`,
 // because there are too few others to keep it apart.
 pub fn Deck.crowded_code(self, wanted: Size, last: Code?) -> Code? {
   claim if result is some(code) {
-    crowding.is_crowded_within(@rounds, @dealt, wanted, code, last == code)
+    crowding.is_crowded_within(@rounds, @patterns, @dealt, wanted, code, last == code)
   }
 
   places = @left.total()
-  code = @left.likely_majority()
-  if is_crowded(min(wanted, places), places - @left.weight(code), last == code) { return code }
+  code = @left.likely_majority(@banned)
+  playable_others: i128 = places - @left.weight(code) - (@banned.total() - @banned.weight(code))
+  if is_crowded(min(wanted, places), playable_others, last == code) { return code }
 
   // This round may have to end with the code that the next has to begin with.
   if wanted - places < @full.total() { return none }
   both = places + @full.total()
-  common = @full.likely_majority()
+  common = @full.likely_majority(@banned)
   others = both - @left.weight(common) - @full.weight(common)
   if is_crowded(both, others, last == common) { common } else { none }
 }
 
 // A code can follow each of the others, and can come first too, unless it has just been played.
-fn is_crowded(places: Size, others: Int, was_just_played: Bool) -> Bool {
+fn is_crowded(places: Size, others: i128, was_just_played: Bool) -> Bool {
   places - others > others + Int(not was_just_played)
 }
 

@@ -121,12 +121,26 @@ pub fn Lottery.draw(self, number: u64, ruled_out: CodeSet) -> Code? {
   @holder(ticket)
 }
 
-// If a code has more than half of the tickets, it's this one, since it must have the middle ticket.
-pub fn Lottery.likely_majority(self) -> Code {
-  proved require @total() > 0
-  claim @offers(result)
+// Leaves out the tickets in `left_out`. If a code has more than half of the rest, it's this one,
+// since it must have the middle ticket.
+pub fn Lottery.likely_majority(self, left_out: Lottery) -> Code {
+  proved require @size() > 0 and left_out.size() == @size()
+  claim result < @size()
+  claim if @total() > left_out.total() { @weight(result) > left_out.weight(result) }
 
-  @holder(@total() / 2)
+  middle = (@total() - left_out.total()) / 2
+  var low = 0, high = @bounds.size - 1
+  while high - low > 1 {
+    invariant 0 <= low < high <= @size()
+    invariant if @total() > left_out.total() {
+      @bounds[low] - left_out.bounds[low] <= middle < @bounds[high] - left_out.bounds[high]
+    }
+
+    code = (low + high) / 2
+    if @bounds[code] - left_out.bounds[code] <= middle { low = code } else { high = code }
+  }
+
+  low
 }
 
 fn Lottery.holder(self, ticket: Int) -> Code {

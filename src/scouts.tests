@@ -9,7 +9,7 @@ fn no_triples(counts: [u32], tail_size: Size) -> Search {
   coded = List.filled_by(counts.size, code => Counted<Code> { symbol: code, count: counts[code] })
   rounds = Rounds { counts: coded }
   draft = Draft.new([:repeat_times(3, Blocks { shortest: 1, longest: 1 })])
-  Search.new(full_round(rounds), draft, tail_size, Deck.after([], rounds))
+  Search.new(full_round(rounds), draft, tail_size, Deck.after([], rounds, draft.patterns))
 }
 
 // The number 0 plays 0 0 1 until the 0s run out, which leaves far too many 1s.

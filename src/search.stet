@@ -4,6 +4,7 @@
 // longest path so far, and is only replaced by a longer one. So the caller never sees the sequence
 // shrink, and there's nothing to undo when the search is stuck or left unfinished. A pick reorders
 // the tail, and the search then starts again from its end.
+import ./bans
 import ./ceiling { is_ceiling }
 import ./counting
 import ./crowding
@@ -176,7 +177,11 @@ inline fn Search.try_code(edit self, code: Code) -> Code? {
 
   spec before = @ruled_out.items()
   place = @draft.open().size
-  if not @draft.try_push(code) {
+
+  // Banned codes can be most of the tries, so they're refused without going through the patterns.
+  is_banned = @deck is some(deck) and deck.bans(code)
+  proof bans.never_played(@draft.patterns, longer, code)
+  if is_banned or not @draft.try_push(code) {
     @ruled_out[place].add(code)
     proof lottery.only_so_many(@lottery, @ruled_out[place])
     proof progress.ruling_out(@space(), before, @ruled_out.items())
@@ -390,7 +395,7 @@ fn Search.erase(edit self) -> Code? {
 }
 
 // Makes the tail equal to `codes`, without copying the start that they share.
-fn rewrite(edit tail: Deque<Code>, shared: Size, codes: [Code]) {
+inline fn rewrite(edit tail: Deque<Code>, shared: Size, codes: [Code]) {
   proved require shared <= tail.size
     and shared <= codes.size
     and tail.items()[..shared] == codes[..shared]
@@ -459,6 +464,7 @@ pub spec fn rounds_of(deck: Deck?) -> Rounds<Code>? {
 // Whether the deck has dealt the draft, and holds the codes that the lottery offers.
 pub spec fn follows(deck: Deck, draft: Draft, lottery: Lottery) -> Bool {
   deck.dealt == draft.released() + draft.open()
+    and deck.patterns == draft.patterns
     and deck.rounds.start <= draft.released().size
     and lottery.size() == deck.rounds.counts.size
     and every code in 0..lottery.size() { lottery.offers(code) == (deck.rounds.quota(code) > 0) }

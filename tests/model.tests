@@ -150,12 +150,15 @@ fn PlainGrower.bag(self) -> List<Note> {
   bag_after(@attempt[from..], as_counts(@symbols)) else panic("each note came from the bag")
 }
 
-// Whether the patterns forbid rearranging some whole number of rounds.
+// Whether the patterns ban a note that has a count, or forbid rearranging some whole rounds.
 pub fn PlainGrower.has_conflict(self) -> Bool {
   round = @symbols.sum(entry => Int(entry.weight))
   @rounds_start is not none and @avoid.any(pattern => {
-    :rearrangement(blocks) = pattern else return false
-    any block in blocks.shortest..=blocks.longest { block % round == 0 }
+    match pattern {
+      :phrase(notes) => @symbols.any(entry => entry.weight > 0 and notes == [entry.symbol])
+      :rearrangement(blocks) => any block in blocks.shortest..=blocks.longest { block % round == 0 }
+      else => false
+    }
   })
 }
 
