@@ -3,8 +3,8 @@
 import ./patterns { Blocks, Code, Pattern, Times, is_mirror, is_rearrangement, is_repeat, matches }
 
 // Returns where the shortest instance of the pattern that ends the sequence starts, counting only
-// those that start before `before`.
-pub fn find_ending(codes: [Code], pattern: Pattern<Code>, before: Size) -> Size? {
+// those that start before `before`. It's inline since a step may go through hundreds of phrases.
+pub inline fn find_ending(codes: [Code], pattern: Pattern<Code>, before: Size) -> Size? {
   require before <= codes.size
   claim if result is some(start) { start < before and matches(pattern, codes[start..]) }
   claim every start in 0..before {
@@ -21,6 +21,8 @@ pub fn find_ending(codes: [Code], pattern: Pattern<Code>, before: Size) -> Size?
 }
 
 fn find_phrase(codes: [Code], phrase: [Code], before: Size) -> Size? {
+  // One comparison dismisses most phrases.
+  if codes.last() != phrase.last() { return none }
   start = codes.size - phrase.size
   if codes.ends_with(phrase) and start < before { start } else { none }
 }

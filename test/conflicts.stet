@@ -55,9 +55,22 @@ fn check_banned(banned: Size, others: Size, apiece: Size) {
   check_longest(counts, bans + no_doubles, 1000, expected: min(hits + others, 2 * others + 1))
 }
 
+// Each try has to go through all of these phrases.
+fn doubles_as_phrases() {
+  counts = once_each(550) + [u32(450)]
+  doubles = List.filled_by(counts.size, symbol => Pattern<Int>.phrase([symbol, symbol]))
+  check_longest(
+    counts,
+    banning(List.filled_by(100, symbol => symbol)) + doubles,
+    1000,
+    expected: 900,
+  )
+}
+
 fn main() {
   rearranged_rounds()
   banned_songs()
+  doubles_as_phrases()
   for banned in [10, 200, 400, 600, 900] {
     for share in [0, 30, 45, 50, 55, 70] {
       for apiece in [1, 10] {
