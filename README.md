@@ -174,7 +174,7 @@ fn main() {
 A weight is a u32, and sets the odds that a symbol is tried, among those not yet ruled out in that place. The patterns come first, so a heavy symbol often gets less than its share. The same random numbers and picks give the same sequence.
 
 ## Choosing a tail
-A Grower that's stuck stays stuck, so be generous. Once it's full, a long tail costs little until it's needed. Then the search can take exponentially longer, and `next` and `generate` never give up early. If other people choose the patterns, call `step` with a limit of your own.
+A Grower that's stuck stays stuck, so be generous. Once it's full, a long tail costs little until it's needed. Then the search can take exponentially longer, and `next` and `generate` never give up early. If other people choose the patterns, set a limit, as under Limiting the work.
 
 These were measured with even weights and one seed:
 
@@ -189,25 +189,28 @@ These were measured with even weights and one seed:
 No tail helps if there are too few symbols: two can avoid repeats for only 3 places, and three can avoid rearrangements for only 7. A Grower forgets what no pattern can reach, in `after` too, so its memory depends on your longest pattern and its tail, and not on how long the sequence gets.
 
 ### With counts
-A round's trouble comes at its end, when only the wrong symbols are left, and mending that may mean rewriting most of it.
+A round's trouble comes at its end, when only the wrong symbols are left, and mending that may mean rewriting most of it. So when the sequence hasn't grown for 1,000 steps, the search also makes short, fresh tries from further and further back in the tail.
 - **If only doubles are forbidden, make the tail as long as a round.** It then never gets stuck, unless one symbol has over half of the round, or picks or carrying on leave it a round that can't be finished.
-- **With other patterns, start with a tail of 10 to 20.** If that gets stuck, a longer one helps where the counts are fairly even. Where one symbol has much of the round, it mostly turns getting stuck into a very long search. So ease the patterns, or make the round shorter, as with 4, 2, 1 in place of 40, 20, 10, or call `step` with a limit.
+- **With other patterns, a round's tail is the best start too.** A shorter one may not reach the choice that spoiled the round, and then has to try every order before it can say that it's stuck. If even a round's tail is slow, ease the patterns, or make the round shorter, as with 4, 2, 1 in place of 40, 20, 10, or limit the work.
 
 | Counts | Avoiding | Tail | Releasing a million |
 |-|-|-:|-|
 | 24, 12, 8, 6, 5, 5 | `:repeat(up_to(1))` | 20 | stuck after 39 |
 | 24, 12, 8, 6, 5, 5 | `:repeat(up_to(1))` | 60 | 0.15 s |
 | 24, 12, 8, 6, 5, 5 | `:repeat(up_to(3))` | 20 | stuck after 217 |
-| 24, 12, 8, 6, 5, 5 | `:repeat(up_to(3))` | 60 | only 33,359 after 100 million steps |
+| 24, 12, 8, 6, 5, 5 | `:repeat(up_to(3))` | 60 | 1.5 s |
 | six of 10 | `:repeat(up_to(3))` | 12 | stuck after 171,287 |
 | six of 10 | `:repeat(up_to(3))` | 60 | 0.06 s |
+| six of 10 | `:repeat(up_to(1))`, `:mirror(up_to(1))` | 20 | only 61,359 after 100 million steps |
+| six of 10 | `:repeat(up_to(1))`, `:mirror(up_to(1))` | 60 | 0.2 s |
 | 3, 2, 2, 1 | `:repeat(up_to(8))` | 12 | 0.1 s |
 
 Memory doesn't depend on the size of a count, or on how many rounds have been played.
 
 ## What can be slow
-- **Uneven counts, with patterns other than doubles.** The search looks ahead for just one kind of dead end, which is too few other symbols to keep apart one that can't be doubled. Any other is found by trying the rest of the round in every order. With counts of 24, 12, 8, 6, 5, 5 and `:mirror(up_to(1))`, 100 million steps didn't fill a tail of 60.
-- **Very long rounds.** With only doubles forbidden, a round of up to 1,000 took at most 0.04 s, even if it was impossible. If one symbol has half of it, the time grows with the square of its length: 0.9 s for 10,000, and 21 s for 50,000. A step also takes longer the more symbols have a count, so shuffling 100,000 different ones took 0.7 s.
+- **Counts that the patterns don't allow.** The search sees three conflicts coming: too few other symbols to keep apart one that can't be doubled, a banned symbol, and a rearrangement of whole rounds. To be sure of any other, it has to try every order. With counts of 70 and 30 and `:repeat_times(3, up_to(1))`, 100 million steps didn't show that a round is impossible. The same goes for a Grower that's stuck because its tail is too short, or because of picks or what it carried on from.
+- **Counts that the patterns barely allow.** Fresh tries only help if some of them get through. With counts of 24, 12, 8, 6, 5, 5 and `:mirror(up_to(1))`, 100 million steps didn't fill a tail of 60. They also get through less often as a round gets longer: with repeats and mirrors up to 1 forbidden, the slowest seed that was tried took 5 ms for four symbols of 25, and 60 ms for four of 250.
+- **Very long rounds.** With only doubles forbidden, a round of up to 1,000 took at most 0.06 s, even if it was impossible, and 0.2 s with hundreds of symbols banned too. If one symbol has half of it, the time grows with the square of its length: about 1 s for 10,000, and 30 s for 50,000. A step also takes longer the more symbols have a count, so shuffling 100,000 different ones took 0.7 s.
 - **Patterns that let a sequence run a long way into a dead end.** The search tries every variation of that run before it backs out, and for `generate` the whole sequence is the tail. With 40 symbols and phrases that only let them rise, `generate` took 20 s to find 20 of them, and hadn't found 25 after a minute. With 2 symbols and `:rearrangement(between(8, 32))`, it took 14 s to show that 62 is the longest.
 - **Picking from a very long tail.** A pick checks the whole tail again. That took 0.05 ms for a tail of 1,000, and 0.1 s for a million. With a count for each of 10,000 different symbols and a tail as long, it took 9 ms, and with 100,000 it took 0.9 s. A pick that's accepted also makes the search forget its dead ends, so a long search may be repeated, even if it had ended stuck.
 - **Long blocks in a sequence that loops.** `find_violations` reports every overlapping instance, and compares each in full. A loop of 12 symbols that runs for 10,000 has 2 million rearrangements, which took 23 s to list. With `up_to(32)` it took under 0.1 s.
@@ -222,6 +225,7 @@ Here, the *sequence* is `after`, then what was released, and then the tail. It's
 - With counts, every finished round has exactly your counts, and an unfinished one never goes over them. That includes the symbols that you said were under way. It doesn't mean that an unfinished round can be finished.
 - A released symbol is never taken back. `step` and `next` release exactly the symbol that they return, and only when the tail is full. The tail is never longer than you asked for.
 - The sequence never shrinks. A step that changes it makes it one longer.
+- `tail_length` is the size of `tail()`, and allocates nothing. For Text by weight, the loop under Limiting the work gives a sequence with no pattern, no longer than your size or your limit.
 - `next` returns a symbol exactly when one can be played with a full tail after it.
 - `generate` and `generate_in_rounds` return a valid sequence of your size, from your symbols, whenever there is one. Otherwise `Impossible` holds a longest valid one.
 
@@ -240,13 +244,17 @@ Here, the *sequence* is `after`, then what was released, and then the tail. It's
 
 **Errors, time and memory**
 - A call gives a `SetupError` or a `CarryOnError` exactly when the table of calls says so, and its reason is true. If several reasons apply, which one you get isn't proved.
-- Every call comes to an end, and repeated steps always make the sequence longer or say that it's stuck. No time limit is proved. With counts and patterns other than doubles, a search can take minutes or far longer, even if the counts are all the same.
-- Of the symbols that it has released, a Grower keeps at most twice as many as your longest pattern can span, plus the tail's size.
+- Every call comes to an end, and repeated steps always make the sequence longer or say that it's stuck. No time limit is proved. The searches under What can be slow can take minutes or far longer.
+- Of the symbols that it has released, a Grower keeps at most twice as many as your longest pattern can span, plus the tail's size. During a fresh try with counts, it also has a copy of at most one more span of them.
 - No call panics, unless it runs out of memory, or you list over 2^31 different symbols, or it compares a block of over 2^38. But your arguments are checked as you pass them, so a negative `size`, `tail_size` or `under_way` panics, as do the mistakes under Patterns.
 
 These are only tested:
-- The odds. Each step is compared with a plain grower that draws from a bag (tests/model.tests), including after symbols are ruled out, the tail is regrown or a symbol is picked. With counts and a forbidden double, the real one skips some dead ends, so the two are compared each time that the sequence grows.
-- That rounds are quick (test/playlists.stet), and that a tail of one round is enough. Both are only tested with just doubles forbidden.
+- The odds. Each step is compared with a plain grower that draws from a bag (tests/model.tests), including after symbols are ruled out, the tail is regrown or a symbol is picked. With counts and a forbidden double, the real one skips some dead ends, so the two are compared each time that the sequence grows. With counts, the comparison ends where fresh tries would begin. Those draw with the same code, and their odds have one test of their own.
+- That rounds are quick with just doubles forbidden (test/playlists.stet), and that a tail of one round is then enough.
+- That bans and rearrangements of whole rounds are seen coming (test/conflicts.stet). What's proved is that the search never stops too soon because of them.
+- That easy rounds are quick whatever the seed. test/seeds.stet holds three of them to a second with 1,000 seeds each, and the slowest of 200,000 seeds took 15 ms. It's a matter of odds: for the worst of the three, each further 5 ms or so made a wait ten times as rare.
+- That limiting the work gives the same sequence as `generate`, and is quick (test/limited.stet). Each example here is built and run (test/readme.sh).
+- The words of the error messages.
 - That a seed repeats its sequence, and that `next` and `generate` take one number for each step.
 - That real memory use stays flat, with weights or counts, and that the limit above doesn't overestimate a pattern's span.
 - The examples in the table of patterns, and the helpers `evenly`, `up_to` and `between`.
