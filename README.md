@@ -76,7 +76,7 @@ fn main() {
 }
 ```
 
-A count is a u32, and a symbol with 0 is never played. A try's odds are in proportion to what the round has left of each symbol that isn't ruled out, so with no patterns it's a fair shuffle. A rewrite may reach back into the round before. A tail or an exact length may end in a round that could never be finished, such as `hook duck` above. So if you'll carry on later, stop at the end of a round, or keep only what a Grower has released without picks.
+A count is a u32, and a symbol with 0 is never played. A try's odds are in proportion to what the round has left of each symbol that isn't ruled out, so with no patterns it's a fair shuffle. A rewrite may reach back into the round before. A tail or an exact length may end in a round that could never be finished, such as `hook duck` above. So if you'll carry on later, stop at the end of a round, or keep only what a Grower has released without picks, from a tail at least as long as a round.
 
 **Don't forbid a rearrangement that's a whole number of rounds long.** Every round is a rearrangement of the one before. So with 8 songs once each and `:rearrangement(up_to(8))`, the second round can never be finished: you get 15 songs, and then `Stuck` or `Impossible`, however long the tail is. A block of 16 stops the fourth round in the same way. Keep the blocks shorter than a round, as with `up_to(7)`, or between its multiples, as with `between(9, 15)`.
 
