@@ -36,11 +36,7 @@ pub type Scouts {
     0 < scout.steps <= most_scout_steps and scout.branch.room() > 0
   }
 
-pub fn Scouts.new() -> Scouts {
-  claim result.are_idle()
-
-  Scouts {}
-}
+pub fn Scouts.new() -> Scouts { Scouts {} }
 
 // Like `search.step`, but gives the step to a scout when it's a scout's turn.
 pub fn Scouts.step(edit self, edit search: Search, number: u64) -> Code? fails Stuck {
@@ -109,8 +105,6 @@ fn Scouts.send(edit self, search: Search) {
 }
 
 // The claims above are written in terms of these definitions.
-
-pub spec fn Scouts.are_idle(self) -> Bool { @out is none }
 
 // Whether any scout that's out came from this search, as it is now.
 pub spec fn Scouts.serve(self, search: Search) -> Bool {

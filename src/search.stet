@@ -394,7 +394,8 @@ fn Search.erase(edit self) -> Code? {
   erased
 }
 
-// Makes the tail equal to `codes`, without copying the start that they share.
+// Makes the tail equal to `codes`, without copying the start that they share. It's inline since it
+// runs for each symbol.
 inline fn rewrite(edit tail: Deque<Code>, shared: Size, codes: [Code]) {
   proved require shared <= tail.size
     and shared <= codes.size
