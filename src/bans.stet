@@ -45,7 +45,6 @@ pub proof fn others_within_playable(
     if is_banned(patterns, other) { round.count_of(other) == 0 }
   } by {
     never_played(patterns, codes, other)
-    count_of_positive(round, other)
   }
 
   prove every other: Code {
@@ -79,12 +78,6 @@ pub proof fn first_round_falls_short(
 pub proof fn never_played(patterns: [Pattern<Code>], codes: [Code], code: Code) {
   claim if is_clean(codes, patterns) and is_banned(patterns, code) {
     every played in codes { played != code }
-  }
-
-  if is_clean(codes, patterns) and is_banned(patterns, code) {
-    prove every at in 0..codes.size { codes[at] != code } by {
-      prove codes[at..at + 1] == [codes[at]]
-    }
   }
 }
 

@@ -77,8 +77,6 @@ fn first_round(codes: [Code], rounds: Rounds<Code>) -> Size {
   size = full_round(rounds).total()
   var first = rounds.start
   while first >= size {
-    invariant first <= rounds.start and could_begin_at(first, codes, rounds)
-
     earlier = Rounds { counts: copy rounds.counts, start: first - size }
     if find_excess(codes[..first], earlier) is not none { break }
     prove every longer: Sequence {
@@ -113,11 +111,6 @@ proof fn rounds_rearrange(
     counting.whole_rounds(rounds, codes, rounds.start, block / rounds.size(), code)
     counting.whole_rounds(rounds, codes, middle, block / rounds.size(), code)
   }
-
-  prove is_permutation(first, second)
-  both = codes[rounds.start..middle + block]
-  prove both[..block] == first and both[block..] == second
-  prove any pattern in patterns { matches(pattern, both) }
 }
 
 // The claims above are written in terms of these definitions.
@@ -139,22 +132,6 @@ pub spec fn is_ceiling(
       longer.codes.size <= size
     }
   }
-}
-
-pub proof fn stays_under(
-  size: Int,
-  codes: [Code],
-  ending: [Code],
-  patterns: [Pattern<Code>],
-  rounds: Rounds<Code>?,
-) {
-  require is_ceiling(size, codes, patterns, rounds)
-  claim if is_clean(codes + ending, patterns) and keeps_counts(codes + ending, rounds) {
-    codes.size + ending.size <= size
-  }
-
-  longer = Sequence { codes: codes + ending }
-  prove codes.is_prefix_of(longer.codes)
 }
 
 spec fn forbids_rearranging(pattern: Pattern<Code>, block: Int) -> Bool {

@@ -99,10 +99,8 @@ pub proof fn whole_rounds<T: Key + Owned>(
 
   if times > 0 {
     join = from + rounds.size()
-    same_round(rounds, from, join)
     others_within_quota(rounds, sequence, from, join, symbol)
     whole_rounds(rounds, sequence, join, times - 1, symbol)
-    prove sequence[from..end] == sequence[from..join] + sequence[join..end]
   }
 }
 
@@ -116,15 +114,6 @@ pub proof fn one_round_earlier<T: Key + Owned>(
   require earlier.counts == rounds.counts, earlier.start + rounds.size() == rounds.start
   require earlier.allow(sequence[..rounds.start])
   claim earlier.allow(sequence)
-
-  prove every at in 0..sequence.size { not earlier.is_excess(sequence, at) } by {
-    if at < rounds.start {
-      prove not earlier.is_excess(sequence[..rounds.start], at)
-    } else {
-      prove earlier.start_of(at) == rounds.start_of(at)
-      prove not rounds.is_excess(sequence, at)
-    }
-  }
 }
 
 pub proof fn others_add_up<T: Key + Owned>(counts: [Counted<T>], round: [T], symbol: T) {

@@ -131,7 +131,6 @@ pub fn Lottery.likely_majority(self, left_out: Lottery) -> Code {
   middle = (@total() - left_out.total()) / 2
   var low = 0, high = @bounds.size - 1
   while high - low > 1 {
-    invariant 0 <= low < high <= @size()
     invariant if @total() > left_out.total() {
       @bounds[low] - left_out.bounds[low] <= middle < @bounds[high] - left_out.bounds[high]
     }

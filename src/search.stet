@@ -135,13 +135,7 @@ pub fn Search.step(edit self, number: u64) -> Code? fails Stuck {
 
   claim if fails { identical(self, old self) }
 
-  if @headroom == 0 {
-    prove every codes: List<Code> { not @is_continuation(codes) } by {
-      ceiling.stays_under(@sequence().size, @released(), codes, @draft.patterns, @rounds())
-    }
-
-    fail Stuck {}
-  }
+  if @headroom == 0 { fail Stuck {} }
 
   code = @draw(number) else {
     @back_up()
@@ -197,16 +191,7 @@ inline fn Search.try_code(edit self, code: Code) -> Code? {
   }
 
   proof dead_ends.survive_growth(@ruled_out.items(), @released(), @draft.open(), @goal())
-  if edit @headroom is some(room) {
-    proof ceiling.stays_under(
-      @sequence().size + room,
-      @released(),
-      @draft.open(),
-      @draft.patterns,
-      @rounds(),
-    )
-    room -= 1
-  }
+  if edit @headroom is some(room) { room -= 1 }
 
   rewrite(edit @tail, @shared, @draft.open())
   @shared = @tail.size
@@ -313,8 +298,6 @@ fn Search.rewind(edit self, kept: Size) {
 
   while @draft.open().size > kept {
     invariant kept <= @draft.open().size and @draft.open().is_prefix_of((old self).draft.open())
-    invariant @released() == (old self).released() and @tail.items() == old @tail.items()
-    invariant @has_settings_of(old self)
     decreases @draft.open().size
 
     _ = @erase() else never
@@ -415,7 +398,6 @@ proof fn can_follow(search: Search, branch: Search, at: Int) {
   spec longer = search.released() + search.draft.open() + [branch.tail[at]]
   claim search.may_try(branch.tail[at]) and is_clean(longer, search.draft.patterns)
 
-  prove longer.is_prefix_of(branch.sequence())
   if search.deck is some(deck) {
     offers_what_fits(deck, branch.tail[at])
     counting.start_is_allowed(deck.rounds, longer, branch.sequence())
