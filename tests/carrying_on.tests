@@ -1,7 +1,8 @@
 import random
 import unstutter { CarryOnError, Counted, Grower, SetupError, Violation, up_to }
+import ./excess { letters }
 import ./model { Note, Rule, Small, TailSize }
-import ./rounds { check_against_bag }
+import ./rounds { check_against_bag, no_doubles }
 
 const moves: List<Counted<Text>> = [
   Counted { symbol: "jab", count: 2 },
@@ -53,6 +54,25 @@ test "a pattern in the earlier sequence is refused, even before the round under 
     start: 0,
     end: 2,
   })
+}
+
+// Returns the error's message.
+fn refusal(counts: [Counted<Char>], earlier: Str, under_way: Size) -> Text {
+  after = earlier.char_list()
+  _ = Grower<Char>.in_rounds(counts, no_doubles, tail_size: 2, after, under_way) catch error {
+    return "{error}"
+  }
+
+  panic("it wasn't refused")
+}
+
+test "a fault in the counts is told first, then one in the start, and then one in the round" {
+  counts = letters([0, 1])
+  twice = counts + [Counted { symbol: 'b', count: 2 }]
+  expect refusal(twice, "bb", 3) == "the symbol at index 2 is listed twice"
+  expect refusal(counts, "bb", 3) == "the start has pattern 0 at index 0"
+  expect refusal(counts, "b", 3) == "the round under way is longer than the sequence to continue"
+  expect refusal(counts, "a", 1) == "the symbols of the round under way don't fit in one round"
 }
 
 test "it carries on as a bag would, or is refused if no bag could" (

@@ -1,8 +1,9 @@
 // Patterns that leave no way to finish a round, where trying every order would never end.
 import random { Rng }
-import unstutter { Grower, Pattern, between, up_to }
+import unstutter { Grower, Impossible, Pattern, between, up_to }
 import ./excess { letters }
 import ./model { Small }
+import ./rounds { deal, no_doubles }
 
 // Returns the tail once it's full or stuck, which mustn't take many steps.
 fn settled(take grower: Grower<Char>, tail_size: Size, edit rng: Rng) -> List<Char> {
@@ -64,13 +65,13 @@ type Many = u32 where it <= 40
 
 test "with symbols banned, it plays all that it can of the others" (
   entries: [(Many, Bool); 6],
-  no_doubles: Bool,
+  forbids_doubles: Bool,
   seed: Int,
 ) {
   // A seventh symbol is always banned.
   counts = letters(entries.map(((count, _)) => u32(count)) + [u32(1)])
   var avoid: List<Pattern<Char>> = [:phrase(['g'])], allowed: List<Int> = [0]
-  if no_doubles { avoid.push(:repeat(up_to(1))) }
+  if forbids_doubles { avoid.push(:repeat(up_to(1))) }
   for at, (count, is_banned) in entries {
     if is_banned { avoid.push(:phrase([counts[at].symbol])) } else { allowed.push(count) }
   }
@@ -79,5 +80,35 @@ test "with symbols banned, it plays all that it can of the others" (
   others = all - (allowed.max() else panic("it has a 0"))
   var rng = random.new(seed)
   longest = settled(Grower<Char>.in_rounds(counts, avoid, tail_size: 300), 300, edit rng)
-  expect longest.size == if no_doubles { min(all, 2 * others + 1) } else { all }
+  expect longest.size == if forbids_doubles { min(all, 2 * others + 1) } else { all }
+}
+
+test "a ban stops a round that's carried on, once the others are used up" (seed: Int) {
+  counts = letters([1, 1, 1, 1])
+  var grower = Grower<Char>.in_rounds(counts, [:phrase(['d'])], 5, after: ['a'], under_way: 1)
+  var rng = random.new(seed)
+  _ = grower.next(edit rng) catch stuck {
+    expect "{stuck}" == "stuck: no way of rewriting the tail makes the sequence longer"
+    expect grower.tail().sorted() == ['b', 'c']
+    return
+  }
+
+  panic("it wasn't stuck")
+}
+
+test "banning a symbol that has no places costs nothing" (seed: Int) {
+  avoid = no_doubles + [:phrase(['c']), :phrase(['z'])]
+  dealt = deal([1, 1, 0], avoid, 6, seed)
+  expect dealt == "ababab".char_list() or dealt == "bababa".char_list()
+}
+
+// Asks for two rounds of a, b, c and d, which has to be impossible.
+fn short_of_two_rounds(avoid: [Pattern<Char>]) -> List<Char> {
+  _ = deal([1, 1, 1, 1], avoid, 8, seed: 1) catch Impossible(failure) { return failure.longest }
+  panic("it didn't fail")
+}
+
+test "a ban stops it sooner than a rearrangement of whole rounds does" {
+  expect short_of_two_rounds([:rearrangement(up_to(4))]).size == 7
+  expect short_of_two_rounds([:rearrangement(up_to(4)), :phrase(['d'])]).sorted() == ['a', 'b', 'c']
 }

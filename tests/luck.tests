@@ -2,6 +2,7 @@
 import random
 import unstutter { Grower, Pattern, between, first_excess, first_violation, up_to }
 import ./excess { letters }
+import ./rounds { deal }
 
 // Patterns that leave plenty of even rounds, and the fewest symbols that they need for that.
 table Ease          | symbols: Size {
@@ -43,6 +44,22 @@ test "whatever the seed, an easy round doesn't take long" (
 
     expect grower.tail_length() == size
   }
+}
+
+test "a seed repeats its sequence through a stall" {
+  cases: List<(Int, Size, Text)> = [(1, 20_393, "dcbdacdacbdc"), (120, 7430, "dabcabcabdac")]
+  (seed, expected_steps, ending) = cases[each(0..2)]
+  counts: List<u32> = [25, 25, 25, 25]
+  avoid = Ease.kept_apart.patterns()
+  var grower = Grower<Char>.in_rounds(letters(counts), avoid, tail_size: 100)
+  var rng = random.new(seed), steps = 0
+  while grower.tail_length() < 100 {
+    expect grower.step(rng.next()) is none
+    steps += 1
+  }
+
+  expect steps == expected_steps and grower.tail().ends_with(ending.char_list())
+  expect deal(counts, avoid, 100, seed) == grower.tail()
 }
 
 test "a pick may come at any step of a long search" {

@@ -45,6 +45,19 @@ test "a Grower doesn't take more memory as it deals more rounds" {
   expect last.size == 16
 }
 
+// The ends of these rounds often stall the search, so it makes many fresh tries.
+test "a Grower doesn't take more memory as it gets past more stalls" {
+  last = tasks.isolated(tasks.Limits { memory: 1 << 20 }, () => {
+    counts = letters([10, 10, 10, 10, 10, 10])
+    var grower = Grower<Char>.in_rounds(counts, [:repeat(up_to(1)), :mirror(up_to(1))], 60)
+    var rng = random.new(1)
+    for _ in 0..300_000 { _ = grower.next(edit rng) }
+    grower.tail()
+  })
+
+  expect last.size == 60
+}
+
 test "huge counts take no more memory than small ones" {
   seed = each(0..8)
   dealt = tasks.isolated(tasks.Limits { memory: 1 << 20 }, () => {

@@ -96,6 +96,24 @@ test "a pick that would break both rules is refused for the pattern" {
   expect grower.pick(2) fails PickError.makes_pattern
 }
 
+// Returns the error's message.
+fn refusal(edit grower: Grower<Char>, index: Int) -> Text {
+  _ = grower.pick(index) catch reason { return "{reason}" }
+  panic("it wasn't refused")
+}
+
+test "a refusal says why, and only a pick that's accepted shortens the tail" {
+  var grower = grown(Grower<Char>.in_rounds(letters([1, 1]), [], tail_size: 3), [0, 0, 0])
+  expect up_next(grower) == "aba"
+  expect refusal(edit grower, 3) == "the tail has no symbol at that index"
+  expect refusal(edit grower, 2) == "playing that symbol now would take a round over its counts"
+  expect grower.tail_length() == 3
+  expect grower.pick(1) == 'b' and up_next(grower) == "aa" and grower.tail_length() == 2
+
+  grower = grown(Grower<Char>.in_rounds(letters([1, 1]), no_doubles, tail_size: 3), [0, 0, 0])
+  expect refusal(edit grower, 1) == "playing that symbol now would make a forbidden pattern"
+}
+
 test "what was ruled out before a pick may be played after it" {
   var grower = Grower<Char>.new(evenly("ab".char_list()), no_doubles, tail_size: 2)
   grower = grown(grower, [0, 1, 1])

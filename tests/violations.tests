@@ -51,6 +51,11 @@ test "a violation says which pattern it breaks, and where" {
   expect first_violation(drill, avoid) == first
 }
 
+test "a pattern that's listed twice is reported for each index" {
+  expect find_violations("baa".char_list(), [:repeat(up_to(1)), :repeat(up_to(1))])
+    == [Violation { pattern: 0, start: 1, end: 3 }, Violation { pattern: 1, start: 1, end: 3 }]
+}
+
 test "empty input and the largest settings are fine" {
   huge = 1 << 56
   expect found_in("", :repeat(up_to(huge))).is_empty()
