@@ -1,8 +1,8 @@
 import random
 import unstutter { CarryOnError, Counted, Grower, SetupError, Violation, up_to }
-import ./excess { letters }
+import ./helpers { letters, no_doubles, play }
 import ./model { Note, Rule, Small, TailSize }
-import ./rounds { check_against_bag, no_doubles }
+import ./rounds { check_against_bag }
 
 const moves: List<Counted<Text>> = [
   Counted { symbol: "jab", count: 2 },
@@ -13,11 +13,6 @@ const moves: List<Counted<Text>> = [
 fn carry_on(earlier: Str, under_way: Size) -> Grower<Text> {
   after: List<Text> = earlier.words().map(word => copy word)
   Grower<Text>.in_rounds(moves, [:repeat(up_to(1))], tail_size: 2, after, under_way)
-}
-
-fn play(edit grower: Grower<Text>, count: Size, seed: Int) -> List<Text> {
-  var rng = random.new(seed)
-  List.filled_by(count, _ => grower.next(edit rng))
 }
 
 test "the round under way is finished first" {

@@ -1,9 +1,8 @@
 // Patterns that leave no way to finish a round, where trying every order would never end.
 import random { Rng }
 import unstutter { Grower, Impossible, Pattern, between, up_to }
-import ./excess { letters }
+import ./helpers { deal, letters, no_doubles }
 import ./model { Small }
-import ./rounds { deal, no_doubles }
 
 // Returns the tail once it's full or stuck, which mustn't take many steps.
 fn settled(take grower: Grower<Char>, tail_size: Size, edit rng: Rng) -> List<Char> {

@@ -1,9 +1,9 @@
 // One symbol with much of the round, where a search that didn't look ahead would never finish.
 import random
 import unstutter { Grower, Impossible, Pattern, Weighted, first_violation, up_to }
-import ./excess { letters }
+import ./helpers { deal, letters, no_doubles }
 import ./model { Note, Small }
-import ./rounds { check_against_bag, deal, no_doubles }
+import ./rounds { check_against_bag }
 
 fn longest(counts: [u32], avoid: [Pattern<Char>], size: Size, seed: Int) -> List<Char> {
   deal(counts, avoid, size, seed) catch Impossible(failure) { failure.longest }

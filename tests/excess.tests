@@ -1,11 +1,7 @@
 import random
 import unstutter { Counted, first_excess }
+import ./helpers { letters }
 import ./model { Note, Small }
-
-// Gives the letters a, b, c and so on these counts.
-pub fn letters(counts: [u32]) -> List<Counted<Char>> {
-  List.filled_by(counts.size, at => Counted { symbol: Char(u8('a' + at)), count: counts[at] })
-}
 
 test "it reports the first symbol that's one too many for its round" {
   cases: List<(Text, Size?)> = [

@@ -1,11 +1,7 @@
 import random
 import unstutter { Grower, Pattern, Stuck, Weighted, between, evenly, first_violation, up_to }
+import ./helpers { play }
 import ./model { Note, Rule, Small, TailSize }
-
-fn play(edit grower: Grower<Char>, count: Size, seed: Int) -> List<Char> {
-  var rng = random.new(seed)
-  List.filled_by(count, _ => grower.next(edit rng))
-}
 
 test "three symbols go on without a repeat, and a seed decides how" {
   avoid: List<Pattern<Char>> = [:repeat(up_to(20))]

@@ -1,8 +1,7 @@
 // An easy round has to be quick with any seed, and not just with most.
 import random
 import unstutter { Grower, Pattern, between, first_excess, first_violation, up_to }
-import ./excess { letters }
-import ./rounds { deal }
+import ./helpers { deal, letters }
 
 // Patterns that leave plenty of even rounds, and the fewest symbols that they need for that.
 table Ease          | symbols: Size {

@@ -1,8 +1,7 @@
 import random
 import tasks
 import unstutter { Grower, evenly, up_to }
-import ./excess { letters }
-import ./rounds { deal, no_doubles }
+import ./helpers { deal, letters, no_doubles }
 
 // A copy of the history takes 400 KB, so there's room to check it, but not for each Grower to keep.
 test "Growers that continue a long history don't each keep it" {

@@ -3,9 +3,8 @@ import random
 import unstutter {
   Grower, Impossible, SetupError, Weighted, first_excess, generate, generate_in_rounds,
 }
-import ./excess { letters }
+import ./helpers { deal, letters, no_doubles }
 import ./model { Note, Rule, Small, TailSize }
-import ./rounds { deal, no_doubles }
 
 test "a length that only the counts rule out is blamed on them too" {
   _ = deal([2, 1], no_doubles, 6, seed: 1) catch Impossible(failure) {

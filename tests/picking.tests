@@ -1,8 +1,8 @@
 import random
 import unstutter { Grower, Pattern, PickError, Stuck, Weighted, evenly, up_to }
-import ./excess { letters }
+import ./helpers { letters, no_doubles }
 import ./model { Note, PlainGrower, Rule, Small, TailSize }
-import ./rounds { advance_both, may_skip, no_doubles }
+import ./rounds { advance_both, may_skip }
 
 // Takes a step for each number, none of which may release anything.
 fn grown(take grower: Grower<Char>, numbers: [u64]) -> Grower<Char> {

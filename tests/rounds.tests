@@ -2,15 +2,8 @@ import random
 import unstutter {
   Counted, Grower, Impossible, Pattern, SetupError, Stuck, Weighted, generate_in_rounds, up_to,
 }
-import ./excess { letters }
+import ./helpers { deal, letters, no_doubles }
 import ./model { Note, PlainGrower, Rule, Small, TailSize }
-
-pub const no_doubles: List<Pattern<Char>> = [:repeat(up_to(1))]
-
-pub fn deal(counts: [u32], avoid: [Pattern<Char>], size: Size, seed: Int) -> List<Char> {
-  var rng = random.new(seed)
-  generate_in_rounds(letters(counts), avoid, size, edit rng)
-}
 
 test "three jabs, two hooks and a duck make one of four drills" {
   counts: List<Counted<Text>> = [
