@@ -1,8 +1,8 @@
 import random
 import unstutter { CarryOnError, Counted, Grower, SetupError, Violation, up_to }
+import ./comparing { compare_in_rounds }
 import ./helpers { letters, no_doubles, play }
 import ./model { Note, Rule, Small, TailSize }
-import ./rounds { check_against_bag }
 
 const moves: List<Counted<Text>> = [
   Counted { symbol: "jab", count: 2 },
@@ -85,7 +85,7 @@ test "it carries on as a bag would, or is refused if no bag could" (
   for under_way in 0..=start.size {
     if under_way <= round.size
         and model.bag_after(start.last_items(under_way), counts) is not none {
-      check_against_bag(symbols, avoid, tail_size, start, under_way, seed)
+      compare_in_rounds(symbols, avoid, tail_size, start, under_way, seed)
     } else {
       expect Grower<Note>.in_rounds(
         counts, avoid, tail_size, start, under_way,

@@ -1,9 +1,9 @@
 // One symbol with much of the round, where a search that didn't look ahead would never finish.
 import random
 import unstutter { Grower, Impossible, Pattern, Weighted, first_violation, up_to }
+import ./comparing { compare_in_rounds }
 import ./helpers { deal, letters, no_doubles }
 import ./model { Note, Small }
-import ./rounds { check_against_bag }
 
 fn longest(counts: [u32], avoid: [Pattern<Char>], size: Size, seed: Int) -> List<Char> {
   deal(counts, avoid, size, seed) catch Impossible(failure) { failure.longest }
@@ -82,9 +82,9 @@ test "looking ahead skips only dead ends" (weights: [Small; 3], seed: Int) {
   patterns: List<Pattern<Note>> = [:repeat(up_to(1)), :phrase([:b, :b])]
   for tail_size in [0, 1, 2, 5, 14] {
     for avoid in patterns {
-      check_against_bag(symbols, [avoid], tail_size, [], 0, seed)
-      check_against_bag(symbols, [avoid], tail_size, [:b], 0, seed)
-      check_against_bag(symbols, [avoid], tail_size, [:b], 1, seed)
+      compare_in_rounds(symbols, [avoid], tail_size, [], 0, seed)
+      compare_in_rounds(symbols, [avoid], tail_size, [:b], 0, seed)
+      compare_in_rounds(symbols, [avoid], tail_size, [:b], 1, seed)
     }
   }
 }

@@ -1,5 +1,6 @@
 import random
-import unstutter { Grower, Pattern, Stuck, Weighted, up_to }
+import unstutter { Grower, Pattern, Weighted, up_to }
+import ./comparing { compare_by_weight }
 import ./model { Note, PlainGrower, Rule, TailSize }
 
 // The numbers from 0 try a first, then b and so on, skipping those that are ruled out.
@@ -85,33 +86,6 @@ test "after each note, the others follow in proportion to their weights" {
   }
 }
 
-// Gives both growers the same numbers. Returns whether a tail was rewritten along the way.
-fn check_against_bag(
-  entries: [Weighted<Note>],
-  avoid: [Pattern<Note>],
-  tail_size: Size,
-  start: [Note],
-  seed: Int,
-) -> Bool {
-  var grower = Grower<Note>.new(entries, avoid, tail_size, after: start)
-  var plain = PlainGrower.new(entries, avoid, tail_size, start)
-  var rng = random.new(seed), was_rewritten = false
-  while plain.released.size < start.size + 16 {
-    number = rng.next()
-    before = plain.released + plain.tail
-    expected = plain.step(number) catch _ {
-      expect grower.step(number) fails Stuck {}
-      break
-    }
-
-    expect grower.step(number) == expected
-    expect grower.tail() == plain.tail
-    if not (plain.released + plain.tail).starts_with(before) { was_rewritten = true }
-  }
-
-  was_rewritten
-}
-
 test "every number picks what it would from a bag of the notes that are left" (
   entries: List<(Note, model.Small)>,
   rules: List<Rule>,
@@ -121,7 +95,7 @@ test "every number picks what it would from a bag of the notes that are left" (
 ) {
   avoid = rules.first_items(3).map(rule => rule.pattern())
   start = model.without_violations(notes.first_items(12), avoid)
-  _ = check_against_bag(model.playable(entries), avoid, tail_size, start, seed)
+  _ = compare_by_weight(model.playable(entries), avoid, tail_size, start, seed)
 }
 
 test "the odds stay exact where the tail is often rewritten" {
@@ -129,7 +103,7 @@ test "the odds stay exact where the tail is often rewritten" {
   tail_size = each(2, 6)
   var rewritten = 0
   for seed in 0..20 {
-    if check_against_bag(symbols[..3], avoid, tail_size, [], seed) { rewritten += 1 }
+    if compare_by_weight(symbols[..3], avoid, tail_size, [], seed) { rewritten += 1 }
   }
 
   expect rewritten >= 10

@@ -1,8 +1,8 @@
 import random
 import unstutter { Grower, Pattern, PickError, Stuck, Weighted, evenly, up_to }
+import ./comparing { advance_both, may_skip }
 import ./helpers { letters, no_doubles }
 import ./model { Note, PlainGrower, Rule, Small, TailSize }
-import ./rounds { advance_both, may_skip }
 
 // Takes a step for each number, none of which may release anything.
 fn grown(take grower: Grower<Char>, numbers: [u64]) -> Grower<Char> {
@@ -133,7 +133,7 @@ test "a pick is accepted even if it leads to getting stuck" {
 }
 
 // Gives both growers the same steps and picks, and carries on when they're stuck. Returns the
-// reasons for the picks that were refused. `until_longer` is as in rounds.tests.
+// reasons for the picks that were refused. `until_longer` is as for `advance_both`.
 fn check_picks(
   take grower: Grower<Note>,
   take plain: PlainGrower,

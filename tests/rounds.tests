@@ -2,8 +2,9 @@ import random
 import unstutter {
   Counted, Grower, Impossible, Pattern, SetupError, Stuck, Weighted, generate_in_rounds, up_to,
 }
+import ./comparing { compare_in_rounds }
 import ./helpers { deal, letters, no_doubles }
-import ./model { Note, PlainGrower, Rule, Small, TailSize }
+import ./model { Note, Rule, Small, TailSize }
 
 test "three jabs, two hooks and a duck make one of four drills" {
   counts: List<Counted<Text>> = [
@@ -67,71 +68,6 @@ test "counts are refused as weights are" {
   expect generate_in_rounds(twice, [], size, edit rng) fails SetupError.duplicate_symbol(1)
 }
 
-fn advance(edit grower: Grower<Note>, number: u64, until_longer: Bool) -> Note? {
-  size = grower.tail().size
-  loop {
-    released = grower.step(number)
-    if not until_longer or released is not none or grower.tail().size > size { return released }
-  }
-}
-
-// Where a double is forbidden, the real grower may skip a dead end that the plain one searches.
-pub fn may_skip(symbols: [Weighted<Note>], avoid: [Pattern<Note>]) -> Bool {
-  symbols.any(entry => not model.violations([entry.symbol, entry.symbol], avoid).is_empty())
-}
-
-pub type Outcome = alike | both_stuck | parted
-
-// Gives both growers the number, for one step or until the sequence grows, and they have to agree.
-// After a stall they may find different ways on, but either both find one or neither does.
-pub fn advance_both(
-  edit grower: Grower<Note>,
-  edit plain: PlainGrower,
-  number: u64,
-  until_longer: Bool,
-) -> Outcome {
-  expected = plain.advance(number, until_longer) catch _ {
-    expect advance(edit grower, number, until_longer or plain.has_stalled) fails Stuck {}
-    expect grower.tail() == plain.tail
-    return :both_stuck
-  }
-
-  released = advance(edit grower, number, until_longer or plain.has_stalled) catch _ {
-    // The real one may see a conflict at once, which the plain one has to search for.
-    expect plain.has_conflict() and expected is none and grower.tail() == plain.tail
-    expect plain.advance(number, until_longer: true) fails model.NoWayOn {}
-    return :both_stuck
-  }
-
-  if plain.has_stalled {
-    expect (released is none) == (expected is none) and grower.tail_length() == plain.tail.size
-    return :parted
-  }
-
-  expect released == expected and grower.tail() == plain.tail
-  :alike
-}
-
-// Gives both growers the same numbers. Where the real one may skip, both keep one number until the
-// sequence grows.
-pub fn check_against_bag(
-  symbols: [Weighted<Note>],
-  avoid: [Pattern<Note>],
-  tail_size: Size,
-  start: [Note],
-  under_way: Size,
-  seed: Int,
-) {
-  var grower = Grower<Note>.in_rounds(model.as_counts(symbols), avoid, tail_size, start, under_way)
-  var plain =
-    PlainGrower.new(symbols, avoid, tail_size, start, rounds_start: start.size - under_way)
-  until_longer = may_skip(symbols, avoid)
-  var rng = random.new(seed)
-  while plain.released.size < start.size + 16 {
-    if advance_both(edit grower, edit plain, rng.next(), until_longer) != :alike { break }
-  }
-}
-
 test "every number picks what it would from a bag of what the round has left" (
   entries: List<(Note, Small)>,
   rules: List<Rule>,
@@ -141,7 +77,7 @@ test "every number picks what it would from a bag of what the round has left" (
 ) {
   avoid = rules.first_items(3).map(rule => rule.pattern())
   start = model.without_violations(notes.first_items(12), avoid)
-  check_against_bag(model.playable(entries), avoid, tail_size, start, 0, seed)
+  compare_in_rounds(model.playable(entries), avoid, tail_size, start, 0, seed)
 }
 
 test "after a stall, it's still stuck exactly when the plain grower is" {
@@ -149,5 +85,5 @@ test "after a stall, it's still stuck exactly when the plain grower is" {
     Weighted { symbol: :a, weight: each(12, 15) },
     Weighted { symbol: :b, weight: 6 },
   ]
-  check_against_bag(symbols, [:repeat_times(3, up_to(1))], tail_size: 21, [], 0, seed: each(0..3))
+  compare_in_rounds(symbols, [:repeat_times(3, up_to(1))], tail_size: 21, [], 0, seed: each(0..3))
 }
