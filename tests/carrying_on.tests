@@ -79,7 +79,7 @@ test "it carries on as a bag would, or is refused if no bag could" (
 ) {
   symbols = model.playable(entries)
   counts = model.as_counts(symbols)
-  avoid = rules.first_items(3).map(rule => rule.pattern())
+  avoid = model.few_patterns(rules)
   start = model.without_violations(notes.first_items(12), avoid)
   round = model.bag_after([], counts) else panic("nothing was taken")
   for under_way in 0..=start.size {

@@ -22,7 +22,7 @@ test "it gets as far as any sequence can" (
   seed: Int,
 ) {
   alphabet = Note.all[..1 + extra]
-  avoid = rules.first_items(3).map(rule => rule.pattern())
+  avoid = model.few_patterns(rules)
   notes = best_effort(alphabet, avoid, size, seed)
   expect model.violations(notes, avoid).is_empty() and notes.all(note => alphabet.has(note))
   expect notes.size == size or not model.can_continue([], notes.size + 1, alphabet, avoid)

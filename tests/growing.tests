@@ -133,7 +133,7 @@ test "every step keeps the rules" (
   seed: Int,
 ) {
   symbols = Note.all.map(note => Weighted { symbol: note, weight: u32(weights[Int(note)]) })
-  avoid = rules.first_items(3).map(rule => rule.pattern())
+  avoid = model.few_patterns(rules)
   if weights.all(weight => weight == 0) {
     expect Grower<Note>.new(symbols, avoid, tail_size) fails :no_symbols
   } else {
@@ -161,7 +161,7 @@ test "every step keeps the rules after any start" (
   tail_size: TailSize,
   seed: Int,
 ) {
-  avoid = rules.first_items(3).map(rule => rule.pattern())
+  avoid = model.few_patterns(rules)
   start = model.without_violations(notes[..length], avoid)
   _ = check_growth(model.playable(entries), avoid, tail_size, seed, start)
 }
@@ -174,7 +174,7 @@ test "a start is refused exactly when it has a violation, however early" (
   notes: List<Note>,
 ) {
   symbols = model.playable(entries)
-  avoid = rules.first_items(3).map(rule => rule.pattern())
+  avoid = model.few_patterns(rules)
   start = notes.first_items(40)
   if model.violations(start, avoid).first() is some(first) {
     expect Grower<Note>.new(symbols, avoid, 2, after: start) fails :invalid_start(first)

@@ -33,7 +33,7 @@ test "a refusal names each thing that the caller could change to get past it" (
 ) {
   symbols = List.filled_by(3, at => Weighted { symbol: Note.all[at], weight: u32(amounts[at]) })
   alphabet = symbols.filter(entry => entry.weight > 0).map(entry => entry.symbol)
-  avoid = rules.first_items(3).map(rule => rule.pattern())
+  avoid = model.few_patterns(rules)
   var rng = random.new(1)
   _ = (if is_counted {
     generate_in_rounds(model.as_counts(symbols), avoid, size, edit rng)

@@ -9,7 +9,13 @@ pub type TailSize = Size where it <= 6
 pub type Kind = repeat | repeat_times(Small) | mirror | rearrangement | phrase(List<Note>)
 pub data Rule { kind: Kind, skipped: Small, spread: Small }
 
-pub fn Rule.pattern(self) -> Pattern<Note> {
+// Turns a test's generated rules into patterns. It only takes the first few, since a long list
+// would forbid almost every sequence, and the test would be stuck before it had tried much.
+pub fn few_patterns(rules: [Rule], most: Size = 3) -> List<Pattern<Note>> {
+  rules.first_items(most).map(rule => rule.pattern())
+}
+
+fn Rule.pattern(self) -> Pattern<Note> {
   blocks = Blocks { shortest: 1 + @skipped, longest: 1 + @skipped + @spread }
   match @kind {
     :repeat => :repeat(blocks)

@@ -93,7 +93,7 @@ test "every number picks what it would from a bag of the notes that are left" (
   tail_size: TailSize,
   seed: Int,
 ) {
-  avoid = rules.first_items(3).map(rule => rule.pattern())
+  avoid = model.few_patterns(rules)
   start = model.without_violations(notes.first_items(12), avoid)
   _ = compare_by_weight(model.playable(entries), avoid, tail_size, start, seed)
 }

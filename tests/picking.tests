@@ -169,7 +169,7 @@ test "with weights, steps and picks do what they would to a plain grower" (
   seed: Int,
 ) {
   symbols = model.playable(entries)
-  avoid = rules.first_items(3).map(rule => rule.pattern())
+  avoid = model.few_patterns(rules)
   start = model.without_violations(notes.first_items(12), avoid)
   grower = Grower<Note>.new(symbols, avoid, tail_size, start)
   _ = check_picks(grower, PlainGrower.new(symbols, avoid, tail_size, start), false, seed)
@@ -195,7 +195,7 @@ test "with counts, steps and picks do what they would to a plain grower" (
   tail_size: TailSize,
   seed: Int,
 ) {
-  avoid = rules.first_items(3).map(rule => rule.pattern())
+  avoid = model.few_patterns(rules)
   start = model.without_violations(notes.first_items(12), avoid)
   _ = check_picks_in_rounds(model.playable(entries), avoid, tail_size, start, 0, seed)
 }

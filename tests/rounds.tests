@@ -75,7 +75,7 @@ test "every number picks what it would from a bag of what the round has left" (
   tail_size: TailSize,
   seed: Int,
 ) {
-  avoid = rules.first_items(3).map(rule => rule.pattern())
+  avoid = model.few_patterns(rules)
   start = model.without_violations(notes.first_items(12), avoid)
   compare_in_rounds(model.playable(entries), avoid, tail_size, start, 0, seed)
 }

@@ -68,7 +68,7 @@ test "empty input and the largest settings are fine" {
 
 test "it finds what the model finds" (notes: List<Note>, rules: List<Rule>) {
   sequence = notes.first_items(30)
-  avoid = rules.first_items(4).map(rule => rule.pattern())
+  avoid = model.few_patterns(rules, most: 4)
   expected = model.violations(sequence, avoid)
   expect find_violations(sequence, avoid) == expected
   expect first_violation(sequence, avoid) == expected.first()
