@@ -13,7 +13,7 @@ import ./src/draft { Draft }
 import ./src/endings { block_too_long }
 import ./src/lottery { Lottery, too_many_symbols }
 import ./src/patterns { Code, is_clean }
-import ./src/rounds { find_excess, full_round, is_numbered, keeps_counts, quota_in }
+import ./src/rounds { find_excess, full_round, in_codes, is_numbering_of, keeps_counts, quota_in }
 import ./src/scouts { Scouts }
 import ./src/search { Search, moved_to_front }
 import ./src/spelling { decoded, is_alphabet, spells, spells_patterns }
@@ -208,7 +208,7 @@ pub fn Grower.in_rounds(
 
   if under_way > after.size { fail CarryOnError.too_few_symbols }
   first = after.size - under_way
-  coded_rounds = numbered(played, first)
+  coded_rounds = in_codes(played, first)
   proof numbering_keeps_counts(codebook.alphabet(), played, coded_rounds)
   proof spelling.same_excesses(codebook.alphabet(), start, after, coded_rounds, Rounds {
     counts,
@@ -244,15 +244,6 @@ fn codebook_for<T: Key + Copy + Owned>(symbols: [Weighted<T>]) -> Codebook<T> fa
   }
 
   codebook
-}
-
-// The same rounds, with each symbol's index as its code.
-fn numbered<T: Key + Owned>(counts: [Counted<T>], start: Size) -> Rounds<Code> {
-  claim is_numbering_of(result, counts) and result.start == start
-
-  coded =
-    List.filled_by(counts.size, code => Counted<Code> { symbol: code, count: counts[code].count })
-  Rounds { counts: coded, start }
 }
 
 fn released_draft(codes: [Code], avoid: [Pattern<Code>]) -> Draft fails SetupError {
@@ -513,7 +504,7 @@ pub fn first_excess<T: Key + Copy + Owned>(sequence: [T], counts: [Counted<T>]) 
 
   var codebook = codebook_for(as_weights(counts))
   codes = codebook.encode_all(sequence)
-  coded = numbered(counts, 0)
+  coded = in_codes(counts)
   proof numbering_keeps_counts(codebook.alphabet(), counts, coded)
   proof spelling.same_excesses(codebook.alphabet(), codes, sequence, coded, dealing)
   find_excess(codes, coded)

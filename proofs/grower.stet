@@ -143,13 +143,6 @@ proof fn numbering_keeps_counts<T: Key + Owned>(
   claim every code, symbol in alphabet { coded.quota(code) == quota_in(counts, symbol) }
 }
 
-spec fn is_numbering_of<T: Key + Owned>(coded: Rounds<Code>, counts: [Counted<T>]) -> Bool {
-  is_numbered(coded)
-    and coded.counts.size == counts.size
-    and every code, entry in counts { coded.counts[code].count == entry.count }
-    and coded.size() == counts.sum(entry => Int(entry.count))
-}
-
 // The symbols that the rules play are those with a count, which are the first in the alphabet.
 proof fn plays_the_counted<T: Key + Owned>(alphabet: [T], counts: [Counted<T>], rules: Rules<T>) {
   spec played = counts.filter(entry => entry.count > 0)

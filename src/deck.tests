@@ -1,8 +1,8 @@
-import ./rounds { Counted }
+import /test/counts { numbered }
+import ./rounds { in_codes }
 
 fn new_deck(counts: [u32]) -> Deck {
-  coded = List.filled_by(counts.size, code => Counted<Code> { symbol: code, count: counts[code] })
-  Deck.after([], Rounds { counts: coded }) else panic("nothing was dealt")
+  Deck.after([], in_codes(numbered(counts))) else panic("nothing was dealt")
 }
 
 fn Deck.counts_left(self) -> List<Int> { List.filled_by(3, code => @left.weight(code)) }

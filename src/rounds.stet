@@ -8,6 +8,15 @@ pub data Counted<T: Owned> { symbol: T, count: u32 }
 // Rounds follow one another from the index `start`. What comes before that belongs to none.
 pub data Rounds<T: Key + Owned> { counts: List<Counted<T>>, start: Size = 0 }
 
+// Rounds with these counts, and each symbol's index as its code.
+pub fn in_codes<T: Key + Owned>(counts: [Counted<T>], start: Size = 0) -> Rounds<Code> {
+  claim is_numbering_of(result, counts) and result.start == start
+
+  coded =
+    List.filled_by(counts.size, code => Counted<Code> { symbol: code, count: counts[code].count })
+  Rounds { counts: coded, start }
+}
+
 // Returns the first index at which a code occurs more often than its round allows.
 pub fn find_excess(codes: [Code], rounds: Rounds<Code>) -> Size? {
   proved require is_numbered(rounds) and rounds.size() > 0 and rounds.start <= codes.size
@@ -101,4 +110,11 @@ pub spec fn keeps_counts<T: Key + Owned>(sequence: [T], rounds: Rounds<T>?) -> B
 // Whether each code's count is at its own index.
 pub spec fn is_numbered(rounds: Rounds<Code>) -> Bool {
   every code, entry in rounds.counts { entry.symbol == code }
+}
+
+pub spec fn is_numbering_of<T: Key + Owned>(coded: Rounds<Code>, counts: [Counted<T>]) -> Bool {
+  is_numbered(coded)
+    and coded.counts.size == counts.size
+    and every code, entry in counts { coded.counts[code].count == entry.count }
+    and coded.size() == counts.sum(entry => Int(entry.count))
 }

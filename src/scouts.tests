@@ -1,13 +1,13 @@
 import random
+import /test/counts { numbered }
 import ./deck { Deck }
 import ./draft { Draft }
 import ./patterns { Blocks }
-import ./rounds { Counted, Rounds, full_round }
+import ./rounds { full_round, in_codes }
 
 // Never plays a code three times in a row.
 fn no_triples(counts: [u32], tail_size: Size) -> Search {
-  coded = List.filled_by(counts.size, code => Counted<Code> { symbol: code, count: counts[code] })
-  rounds = Rounds { counts: coded }
+  rounds = in_codes(numbered(counts))
   draft = Draft.new([:repeat_times(3, Blocks { shortest: 1, longest: 1 })])
   Search.new(full_round(rounds), draft, tail_size, Deck.after([], rounds, draft.patterns))
 }

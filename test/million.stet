@@ -2,9 +2,10 @@
 // checks the whole of each sequence.
 import random
 import unstutter {
-  Counted, Grower, Pattern, between, evenly, find_violations, first_excess, generate,
-  generate_in_rounds, up_to,
+  Grower, Pattern, between, evenly, find_violations, first_excess, generate, generate_in_rounds,
+  up_to,
 }
+import ./counts { numbered }
 
 const size = 1_000_000
 
@@ -36,8 +37,7 @@ fn grow_by_weight() {
 }
 
 fn deal_in_rounds() {
-  songs: List<u32> = [24, 12, 8, 6, 5, 5]
-  counts = List.filled_by(songs.size, artist => Counted { symbol: artist, count: songs[artist] })
+  counts = numbered([24, 12, 8, 6, 5, 5])
   avoid: List<Pattern<Int>> = [:repeat(up_to(1))]
 
   var rng = random.new(1), grower = Grower<Int>.in_rounds(counts, avoid, tail_size: 120)
@@ -54,7 +54,7 @@ fn deal_in_rounds() {
   // Only one symbol can finish a round.
   sequence.truncate(sequence.size / 60 * 60)
   last = sequence.size - 1
-  sequence[last] = (sequence[last] + 1) % songs.size
+  sequence[last] = (sequence[last] + 1) % counts.size
   if first_excess(sequence, counts) != last { panic("an excess at the very end was missed") }
 }
 

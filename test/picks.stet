@@ -1,6 +1,7 @@
 // Picks at random all through a million symbols, and then from a tail of a million.
 import random
-import unstutter { Counted, Grower, Pattern, evenly, first_excess, first_violation, up_to }
+import unstutter { Grower, Pattern, evenly, first_excess, first_violation, up_to }
+import ./counts { numbered }
 
 const size = 1_000_000
 
@@ -31,8 +32,7 @@ fn pick_by_weight() {
 }
 
 fn pick_in_rounds() {
-  songs: List<u32> = [24, 12, 8, 6, 5, 5]
-  counts = List.filled_by(songs.size, artist => Counted { symbol: artist, count: songs[artist] })
+  counts = numbered([24, 12, 8, 6, 5, 5])
   avoid: List<Pattern<Int>> = [:repeat(up_to(1))]
   played = play_with_picks(Grower<Int>.in_rounds(counts, avoid, tail_size: 60))
   if first_violation(played, avoid) is not none { panic("a pick made a double") }

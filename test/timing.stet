@@ -1,14 +1,8 @@
 // Helps the scripts beside it to hold a request to a time limit.
 import random
 import tasks
-import unstutter {
-  Counted, Grower, Impossible, Pattern, first_excess, first_violation, generate_in_rounds,
-}
-
-// Gives the symbols 0, 1, 2 and so on these counts.
-pub fn numbered(counts: [u32]) -> List<Counted<Int>> {
-  List.filled_by(counts.size, symbol => Counted<Int> { symbol, count: counts[symbol] })
-}
+import unstutter { Grower, Impossible, Pattern, first_excess, first_violation, generate_in_rounds }
+import ./counts { numbered }
 
 pub data Failed { what: Text, problem: Text }
 
