@@ -42,18 +42,8 @@ pub fn Scouts.new() -> Scouts { Scouts {} }
 pub fn Scouts.step(edit self, edit search: Search, number: u64) -> Code? fails Stuck {
   proved require @serve(search)
   spec before = old search
-  claim @serve(search) and search.has_settings_of(before)
-  claim if succeeds and result is some(code) {
-    search.released() == before.released() + [code]
-      and search.lottery.offers(code)
-      and search.tail.size == search.tail_size
-  } else {
-    search.released() == before.released()
-  }
-
-  claim search.tail.size >= before.tail.size
-  claim search.sequence() == before.sequence()
-    or search.sequence().size == before.sequence().size + 1
+  claim @serve(search)
+  claim if succeeds { search.took_step(before, result) }
 
   claim terminates
   claim fails

@@ -108,19 +108,7 @@ pub fn Search.new(
 
 // Tries one code or erases one, and returns the code that left the tail, if any did.
 pub fn Search.step(edit self, number: u64) -> Code? fails Stuck {
-  // What's released is exactly what has been returned, and it's returned when the tail is full.
-  claim if succeeds and result is some(code) {
-    @released() == (old self).released() + [code]
-      and @lottery.offers(code)
-      and @tail.size == @tail_size
-  } else {
-    @released() == (old self).released()
-  }
-
-  // The sequence never shrinks, and only changes in order to grow by one.
-  claim @tail.size >= old @tail.size
-  claim @sequence() == (old self).sequence() or @sequence().size == (old self).sequence().size + 1
-  claim @has_settings_of(old self)
+  claim if succeeds { @took_step(old self, result) }
 
   // It can't go on for ever without growing or getting stuck.
   claim terminates
@@ -158,16 +146,7 @@ inline fn Search.try_code(edit self, code: Code) -> Code? {
     @released() + @draft.open() == longer and @ruled_out[@draft.open().size].codes.size == 0
   }
 
-  claim if result is some(first) {
-    @released() == (old self).released() + [first]
-      and @lottery.offers(first)
-      and @tail.size == @tail_size
-      and grows
-  } else {
-    @released() == (old self).released()
-  }
-
-  claim @tail.size >= old @tail.size and @has_settings_of(old self)
+  claim @took_step(old self, result) and (result is none or grows)
 
   spec before = @ruled_out.items()
   place = @draft.open().size
@@ -263,16 +242,7 @@ pub fn Search.branch(self, kept: Size) -> Search {
 // tail, if any did.
 pub fn Search.adopt(edit self, branch: Search) -> Code? {
   proved require @has_branch(branch) and branch.room() == 0
-  claim @sequence() == branch.sequence()
-  claim if result is some(code) {
-    @released() == (old self).released() + [code]
-      and @lottery.offers(code)
-      and @tail.size == @tail_size
-  } else {
-    @released() == (old self).released()
-  }
-
-  claim @tail.size >= old @tail.size and @has_settings_of(old self)
+  claim @sequence() == branch.sequence() and @took_step(old self, result)
 
   @rewind(@tail.size + 1 - branch.tail.size)
   last = branch.tail.size - 1
@@ -405,6 +375,22 @@ proof fn can_follow(search: Search, branch: Search, at: Int) {
 }
 
 // The claims above are written in terms of these definitions.
+
+// What every step promises, whether it's a search's own or a scout's. `returned` is its result.
+pub spec fn Search.took_step(self, before: Search, returned: Code?) -> Bool {
+  // What's released is exactly what's returned, and it's returned when the tail is full.
+  releases_what_it_returns = if returned is some(code) {
+    @released() == before.released() + [code] and @lottery.offers(code) and @tail.size == @tail_size
+  } else {
+    @released() == before.released()
+  }
+
+  // The tail never shrinks, and the sequence only changes in order to grow by one.
+  only_grows = @tail.size >= before.tail.size
+    and (@sequence() == before.sequence() or @sequence().size == before.sequence().size + 1)
+
+  releases_what_it_returns and only_grows and @has_settings_of(before)
+}
 
 // Whether `codes` could replace the tail, and make the sequence longer.
 pub spec fn Search.is_continuation(self, codes: [Code]) -> Bool {
