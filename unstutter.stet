@@ -11,6 +11,7 @@ import ./src/counting
 import ./src/deck { Deck }
 import ./src/draft { Draft }
 import ./src/endings { block_too_long }
+import ./src/errors
 import ./src/lottery { Lottery, too_many_symbols }
 import ./src/patterns { Code, is_clean }
 import ./src/rounds { find_excess, full_round, in_codes, is_numbering_of, keeps_counts, quota_in }
@@ -25,8 +26,8 @@ pub type Pattern<T: Owned> = patterns.Pattern<T>
 pub type Blocks = patterns.Blocks
 pub type BlockSize = patterns.BlockSize
 pub type Times = patterns.Times
-pub type Stuck = search.Stuck
-pub type PickError = search.PickError
+pub type Stuck = errors.Stuck
+pub type PickError = errors.PickError
 pub type Violation = violations.Violation
 
 // Blocks of 1 to `longest` symbols.

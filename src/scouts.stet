@@ -4,8 +4,9 @@
 // what lies between before it undid that choice. So when the sequence hasn't grown for a while, the
 // search takes turns with scouts. Each regrows the end of the draft as a branch, and is dropped if
 // it hasn't made the sequence longer within a few steps. Only the search itself can be stuck.
+import ./errors { Stuck }
 import ./patterns { Code }
-import ./search { Search, Stuck }
+import ./search { Search }
 
 // These are tuned for speed, and any values would give right answers.
 

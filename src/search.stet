@@ -2,8 +2,15 @@
 //
 // The draft is the path that the search is on, and gets shorter when it backs up. The tail is the
 // longest path so far, and is only replaced by a longer one. So the caller never sees the sequence
-// shrink, and there's nothing to undo when the search is stuck or left unfinished. A pick reorders
-// the tail, and the search then starts again from its end.
+// shrink, and there's nothing to undo when the search is stuck or left unfinished.
+//
+// By weight, each code is drawn from a lottery that never changes. With counts, it's drawn from a
+// deck of what the round has left, and the search also looks ahead for some dead ends.
+//
+// This file has the steps. Its parts are picks.stet, which plays a code of the tail early, and
+// branches.stet, which regrows the end of the draft in a separate search.
+part picks, branches
+
 import ./bans
 import ./ceiling { is_ceiling }
 import ./counting
@@ -11,38 +18,11 @@ import ./crowding
 import ./dead_ends { Goal, are_dead_ends, can_reach }
 import ./deck { Deck, offers_what_fits }
 import ./draft { Draft }
+import ./errors { PickError, Stuck }
 import ./lottery { CodeSet, Lottery }
 import ./patterns { Code, is_clean }
 import ./progress { Space }
 import ./rounds { Rounds, keeps_counts }
-
-// No way of rewriting the tail makes the sequence longer.
-pub data Stuck {}
-
-pub Stuck is Shown {
-  fn text(self) -> LogLine {
-    "stuck: no way of rewriting the tail makes the sequence longer"
-  }
-}
-
-// Why a symbol of the tail can't be played now.
-pub type PickError =
-  // The tail doesn't have that index.
-  | no_such_index
-  // Moving the symbol to the front would make a pattern, there or where it was taken from.
-  | makes_pattern
-  // Moving the symbol to the front would take a round over its counts.
-  | breaks_counts
-
-pub PickError is Shown {
-  fn text(self) -> LogLine {
-    match self {
-      :no_such_index => "the tail has no symbol at that index"
-      :makes_pattern => "playing that symbol now would make a forbidden pattern"
-      :breaks_counts => "playing that symbol now would take a round over its counts"
-    }
-  }
-}
 
 pub type Search {
   pub readonly lottery: Lottery,
@@ -183,99 +163,6 @@ inline fn Search.try_code(edit self, code: Code) -> Code? {
   @tail.pop_front()
 }
 
-// Releases the code at this index of the tail, ahead of those before it.
-pub fn Search.pick(edit self, index: Int) -> Code fails PickError {
-  spec before = (old self).tail.items()
-  spec reordered = (old self).released() + moved_to_front(before, index)
-  claim (fails :no_such_index) == not (0 <= index < before.size)
-  claim if 0 <= index < before.size {
-    (fails :makes_pattern) == not is_clean(reordered, @draft.patterns)
-      and succeeds == (is_clean(reordered, @draft.patterns) and keeps_counts(reordered, @rounds()))
-  }
-
-  claim if succeeds {
-    result == before[index]
-      and @released() == (old self).released() + [result]
-      and @tail.items() == before[..index] + before[index + 1..]
-  }
-
-  claim if fails { identical(self, old self) }
-  claim @has_settings_of(old self)
-
-  if not (0 <= index < @tail.size) { fail :no_such_index }
-
-  var codes = @tail.into_list()
-  picked = codes.remove(index)
-  codes.insert(0, picked)
-
-  // The new order is tried on copies, so that a refusal leaves the search just where it was.
-  var draft = @draft.rewritten(codes) else fail :makes_pattern
-  if edit @deck is some(deck) {
-    deck = deck.redealt(@draft.open(), codes) else fail :breaks_counts
-  }
-
-  draft.release()
-  @draft = draft
-  @tail.remove(index)
-  @shared = @tail.size
-
-  // What led nowhere in the old order may lead somewhere in this one.
-  @ruled_out = Deque.of(List.filled(@tail.size + 1, CodeSet.new()))
-  picked
-}
-
-// Starts a separate search, which keeps the draft's first `kept` open codes and knows no dead ends.
-// Its tail is full when its sequence is longer than this one's.
-pub fn Search.branch(self, kept: Size) -> Search {
-  proved require kept <= @draft.open().size
-  claim @has_branch(result) and result.room() > 0
-
-  var deck = @deck
-  if edit deck is some(rewound) {
-    rewound = rewound.redealt(@draft.open()[kept..], []) else never
-  }
-
-  Search.new(@lottery, @draft.released_to(kept), tail_size: @tail.size + 1 - kept, deck)
-}
-
-// Rewrites the draft as a branch that has filled its tail did, and returns the code that left the
-// tail, if any did.
-pub fn Search.adopt(edit self, branch: Search) -> Code? {
-  proved require @has_branch(branch) and branch.room() == 0
-  claim @sequence() == branch.sequence() and @took_step(old self, result)
-
-  @rewind(@tail.size + 1 - branch.tail.size)
-  last = branch.tail.size - 1
-  for at in 0..last {
-    invariant @released() + @draft.open() == branch.released() + branch.tail.items()[..at]
-    invariant @released() == (old self).released() and @sequence() == (old self).sequence()
-    invariant @ruled_out[@draft.open().size].codes.size == 0 and @has_settings_of(old self)
-
-    proof can_follow(self, branch, at)
-    _ = @try_code(branch.tail[at])
-  }
-
-  proof can_follow(self, branch, last)
-  @try_code(branch.tail[last])
-}
-
-// Erases the draft's open codes from `kept` on, and forgets the dead ends from there.
-fn Search.rewind(edit self, kept: Size) {
-  proved require kept <= @draft.open().size
-  claim @draft.open() == (old self).draft.open()[..kept] and @ruled_out[kept].codes.size == 0
-  claim @released() == (old self).released() and @tail.items() == old @tail.items()
-  claim @has_settings_of(old self)
-
-  while @draft.open().size > kept {
-    invariant kept <= @draft.open().size and @draft.open().is_prefix_of((old self).draft.open())
-    decreases @draft.open().size
-
-    _ = @erase() else never
-  }
-
-  @ruled_out[kept] = CodeSet.new()
-}
-
 // Chooses a code to try next, or returns none if the draft leads nowhere.
 fn Search.draw(self, number: u64) -> Code? {
   claim if result is some(code) {
@@ -359,21 +246,6 @@ inline fn rewrite(edit tail: Deque<Code>, shared: Size, codes: [Code]) {
   for code in codes[shared..] { tail.push_back(code) }
 }
 
-// A branch's codes can be tried in turn, and each of them fits.
-proof fn can_follow(search: Search, branch: Search, at: Int) {
-  require 0 <= at < branch.tail.size, search.has_rules_of(branch)
-  require search.released() + search.draft.open() == branch.released() + branch.tail.items()[..at]
-  require search.ruled_out[search.draft.open().size].codes.size == 0
-
-  spec longer = search.released() + search.draft.open() + [branch.tail[at]]
-  claim search.may_try(branch.tail[at]) and is_clean(longer, search.draft.patterns)
-
-  if search.deck is some(deck) {
-    offers_what_fits(deck, branch.tail[at])
-    counting.start_is_allowed(deck.rounds, longer, branch.sequence())
-  }
-}
-
 // The claims above are written in terms of these definitions.
 
 // What every step promises, whether it's a search's own or a scout's. `returned` is its result.
@@ -400,24 +272,11 @@ pub spec fn Search.is_continuation(self, codes: [Code]) -> Bool {
     and every code in codes { @lottery.offers(code) }
 }
 
-// Whether the other search is regrowing the end of the draft, to make the sequence one longer.
-pub spec fn Search.has_branch(self, other: Search) -> Bool {
-  @has_rules_of(other)
-    and @released().size <= other.released().size
-    and other.released().is_prefix_of(@released() + @draft.open())
-    and other.released().size + other.tail_size == @sequence().size + 1
-}
-
 // Whether the code could be drawn for the draft's next place.
 spec fn Search.may_try(self, code: Code) -> Bool {
   @lottery.offers(code)
     and not @ruled_out[@draft.open().size].codes.has(code)
     and if @deck is some(deck) { deck.left.offers(code) }
-}
-
-// The same items, with the one at this index first. They're left alone if there's no such index.
-pub spec fn moved_to_front<T: Key + Owned>(items: [T], index: Int) -> [T] {
-  if 0 <= index < items.size { [items[index]] + items[..index] + items[index + 1..] } else { items }
 }
 
 pub spec fn Search.released(self) -> [Code] { @draft.released() }
