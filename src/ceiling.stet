@@ -3,7 +3,7 @@
 import ./bans { banned_tickets }
 import ./counting
 import ./patterns { Code, Pattern, is_clean, matches }
-import ./rounds { Rounds, find_excess, full_round, is_numbered, keeps_counts }
+import ./rounds { Rounds, find_excess, is_numbered, keeps_counts, round_length }
 
 // Returns the most codes that could follow these, or none if it knows of no limit.
 pub fn headroom(codes: [Code], patterns: [Pattern<Code>], rounds: Rounds<Code>) -> Int? {
@@ -24,7 +24,7 @@ fn banned_ceiling(codes: [Code], patterns: [Pattern<Code>], rounds: Rounds<Code>
   banned = banned_tickets(rounds, patterns).total()
   if banned == 0 { return none }
 
-  playable = full_round(rounds).total() - banned
+  playable = round_length(rounds) - banned
   prove every longer: Sequence {
     if is_clean(longer.codes, patterns) and rounds.allow(longer.codes) {
       longer.codes.size <= rounds.start + playable
@@ -41,7 +41,7 @@ fn rearranged_ceiling(codes: [Code], patterns: [Pattern<Code>], rounds: Rounds<C
   proved require is_numbered(rounds) and rounds.size() > 0 and rounds.start <= codes.size
   claim if result is some(size) { size >= 0 and is_ceiling(size, codes, patterns, rounds) }
 
-  round = full_round(rounds).total()
+  round = round_length(rounds)
   block = try patterns.filter_map(pattern => block_of_rounds(pattern, round)).min()
   first = first_round(codes, rounds)
   prove every longer: Sequence {
@@ -74,7 +74,7 @@ fn first_round(codes: [Code], rounds: Rounds<Code>) -> Size {
   proved require is_numbered(rounds) and rounds.size() > 0 and rounds.start <= codes.size
   claim result <= rounds.start and could_begin_at(result, codes, rounds)
 
-  size = full_round(rounds).total()
+  size = round_length(rounds)
   var first = rounds.start
   while first >= size {
     earlier = Rounds { counts: copy rounds.counts, start: first - size }

@@ -1,6 +1,6 @@
 // What it means for a sequence to be dealt in rounds, and where one goes over its counts.
 import ./counting
-import ./lottery { Lottery }
+import ./lottery { Lottery, too_many_symbols }
 import ./patterns { Code }
 
 pub data Counted<T: Owned> { symbol: T, count: u32 }
@@ -24,7 +24,7 @@ pub fn find_excess(codes: [Code], rounds: Rounds<Code>) -> Size? {
   claim if result is some(at) { rounds.is_first_excess(codes, at) }
 
   proof counting.quota_of_codes(rounds)
-  size = full_round(rounds).total()
+  size = round_length(rounds)
   var seen = Map<Code, Int>()
   for at in rounds.start..codes.size {
     invariant every earlier in 0..at { not rounds.is_excess(codes, earlier) }
@@ -40,6 +40,21 @@ pub fn find_excess(codes: [Code], rounds: Rounds<Code>) -> Size? {
   }
 
   none
+}
+
+// How many places a round has.
+pub fn round_length(rounds: Rounds<Code>) -> Int {
+  claim result == rounds.size()
+
+  var length = 0
+  for at, entry in rounds.counts {
+    invariant length == rounds.counts[..at].sum(earlier => Int(earlier.count))
+    invariant length <= at * u32.max_value()
+
+    length = length.checked_add(entry.count) else too_many_symbols(rounds.counts.size)
+  }
+
+  length
 }
 
 // A lottery with a ticket for each place in a round.
