@@ -217,7 +217,7 @@ pub fn Grower.in_rounds(
   })
 
   deck = Deck.after(start, coded_rounds, coded) else fail CarryOnError.does_not_fit
-  headroom = ceiling.headroom(start, coded, coded_rounds)
+  headroom = ceiling.headroom(start, coded, coded_rounds, deck.banned.total())
   spec rules = Rules { symbols: weights, avoid, tail_size, rounds: Rounds { counts, start: first } }
   proof plays_the_counted(codebook.alphabet(), counts, rules)
   Grower {

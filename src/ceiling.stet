@@ -1,28 +1,41 @@
 // Works out when the patterns and the counts conflict, so that no sequence gets past some length. A
 // search could only find that out by trying every order of every round before it.
-import ./bans { banned_tickets }
+import ./bans { banned_places }
 import ./counting
 import ./patterns { Code, Pattern, is_clean, matches }
 import ./rounds { Rounds, find_excess, is_numbered, keeps_counts, round_length }
 
-// Returns the most codes that could follow these, or none if it knows of no limit.
-pub fn headroom(codes: [Code], patterns: [Pattern<Code>], rounds: Rounds<Code>) -> Int? {
+// Returns the most codes that could follow these, or none if it knows of no limit. `banned` is how
+// many of a round's places belong to banned codes.
+pub fn headroom(
+  codes: [Code],
+  patterns: [Pattern<Code>],
+  rounds: Rounds<Code>,
+  banned: Int,
+) -> Int? {
   proved require is_numbered(rounds) and rounds.size() > 0 and rounds.start <= codes.size
+  proved require banned == banned_places(rounds, patterns)
   claim if result is some(room) { is_ceiling(codes.size + room, codes, patterns, rounds) }
 
   // A ban stops the first round short of its end, which is the earliest that a rearrangement could.
-  size =
-    try (banned_ceiling(codes, patterns, rounds) else rearranged_ceiling(codes, patterns, rounds))
+  size = try (if banned > 0 {
+    banned_ceiling(codes, patterns, rounds, banned)
+  } else {
+    rearranged_ceiling(codes, patterns, rounds)
+  })
+
   size - codes.size
 }
 
 // A round with a banned code can't be finished.
-fn banned_ceiling(codes: [Code], patterns: [Pattern<Code>], rounds: Rounds<Code>) -> Int? {
-  proved require is_numbered(rounds) and rounds.size() > 0
+fn banned_ceiling(
+  codes: [Code],
+  patterns: [Pattern<Code>],
+  rounds: Rounds<Code>,
+  banned: Int,
+) -> Int? {
+  proved require is_numbered(rounds) and banned == banned_places(rounds, patterns) and banned > 0
   claim if result is some(size) { size >= 0 and is_ceiling(size, codes, patterns, rounds) }
-
-  banned = banned_tickets(rounds, patterns).total()
-  if banned == 0 { return none }
 
   playable = round_length(rounds) - banned
   prove every longer: Sequence {

@@ -12,7 +12,7 @@ pub type Deck {
   // A ticket for each code that's still to come. A new round begins as soon as one is finished.
   pub readonly left: Lottery,
   // Those of a round's tickets that can never be played.
-  banned: Lottery,
+  pub readonly banned: Lottery,
   // These are only for claims. `dealt` is the whole sequence, including any part before the rounds.
   pub readonly rounds: ProofOnly<Rounds<Code>>,
   pub readonly patterns: ProofOnly<List<Pattern<Code>>>,
@@ -28,7 +28,7 @@ pub type Deck {
 
 // Returns the deck that's left after these codes, or none if those from `rounds.start` on don't fit
 // in one round.
-pub fn Deck.after(dealt: [Code], rounds: Rounds<Code>, patterns: [Pattern<Code>] = []) -> Deck? {
+pub fn Deck.after(dealt: [Code], rounds: Rounds<Code>, patterns: [Pattern<Code>]) -> Deck? {
   proved require is_numbered(rounds) and rounds.size() > 0 and rounds.start <= dealt.size
   claim (result is not none) == rounds.can_carry_on(dealt)
   claim if result is some(deck) {

@@ -2,7 +2,7 @@ import /test/counts { numbered }
 import ./rounds { in_codes }
 
 fn new_deck(counts: [u32]) -> Deck {
-  Deck.after([], in_codes(numbered(counts))) else panic("nothing was dealt")
+  Deck.after([], in_codes(numbered(counts)), patterns: []) else panic("nothing was dealt")
 }
 
 fn Deck.counts_left(self) -> List<Int> { List.filled_by(3, code => @left.weight(code)) }
