@@ -5,10 +5,9 @@ pub module
 part proofs/grower
 
 import random { Rng }
-import ./src/ceiling
 import ./src/codebook { Codebook }
 import ./src/counting
-import ./src/deck { Deck }
+import ./src/dealer { Dealer }
 import ./src/draft { Draft }
 import ./src/endings { block_too_long }
 import ./src/errors
@@ -100,13 +99,15 @@ pub CarryOnError is Shown {
 pub type Grower<T: Key + Copy + Owned> {
   symbols: List<T>,
   search: Search,
-  // Only a search with counts has these.
+  // With counts, the search has a dealer and the Grower has scouts, and by weight neither is there.
+  // The scouts are kept outside the search since each has a search of its own.
   scouts: Scouts? = none,
   // These are only for claims, and a build drops them.
   pub readonly rules: ProofOnly<Rules<T>>,
   codebook: ProofOnly<Codebook<T>>,
 }
   claim @symbols.is_prefix_of(@codebook.alphabet()) and @symbols.size == @search.lottery.size()
+  claim (@scouts is none) == (@search.rounds() is none)
   claim if @scouts is some(scouts) { scouts.serve(@search) }
   claim follows(@search, @rules, @codebook.alphabet())
   claim @rules.allow(@released(), @revisable()) and @revisable().size <= @rules.tail_size
@@ -216,13 +217,12 @@ pub fn Grower.in_rounds(
     start: first,
   })
 
-  deck = Deck.after(start, coded_rounds, coded) else fail CarryOnError.does_not_fit
-  headroom = ceiling.headroom(start, coded, coded_rounds, deck.banned.total())
+  dealer = Dealer.after(start, coded_rounds, coded) else fail CarryOnError.does_not_fit
   spec rules = Rules { symbols: weights, avoid, tail_size, rounds: Rounds { counts, start: first } }
   proof plays_the_counted(codebook.alphabet(), counts, rules)
   Grower {
     symbols: played.map(entry => entry.symbol),
-    search: Search.new(full_round(coded_rounds), draft, tail_size, deck, headroom),
+    search: Search.new(full_round(coded_rounds), draft, tail_size, dealer),
     scouts: Scouts.new(),
     rules: proof_only(rules),
     codebook: proof_only(codebook),

@@ -8,12 +8,13 @@ pub fn Search.branch(self, kept: Size) -> Search {
   proved require kept <= @draft.open().size
   claim @has_branch(result) and result.room() > 0
 
-  var deck = @deck
-  if edit deck is some(rewound) {
-    rewound = rewound.redealt(@draft.open()[kept..], []) else never
-  }
+  // It needs no headroom, since a search that has none left is stuck before it can branch.
+  dealer = @dealer.map(own => Dealer {
+    deck: own.deck.redealt(@draft.open()[kept..], []) else never,
+    headroom: none,
+  })
 
-  Search.new(@lottery, @draft.released_to(kept), tail_size: @tail.size + 1 - kept, deck)
+  Search.new(@lottery, @draft.released_to(kept), tail_size: @tail.size + 1 - kept, dealer)
 }
 
 // Rewrites the draft as a branch that has filled its tail did, and returns the code that left the
@@ -63,9 +64,9 @@ proof fn can_follow(search: Search, branch: Search, at: Int) {
   spec longer = search.released() + search.draft.open() + [branch.tail[at]]
   claim search.may_try(branch.tail[at]) and is_clean(longer, search.draft.patterns)
 
-  if search.deck is some(deck) {
-    offers_what_fits(deck, branch.tail[at])
-    counting.start_is_allowed(deck.rounds, longer, branch.sequence())
+  if search.dealer is some(dealer) {
+    offers_what_fits(dealer.deck, branch.tail[at])
+    counting.start_is_allowed(dealer.deck.rounds, longer, branch.sequence())
   }
 }
 

@@ -147,7 +147,7 @@ pub fn Deck.crowded_code(self, wanted: Size, last: Code?) -> Code? {
 
   places = @left.total()
   code = @left.likely_majority(@banned)
-  playable_others: i128 = places - @left.weight(code) - (@banned.total() - @banned.weight(code))
+  playable_others = places - @left.weight(code) - (@banned.total() - @banned.weight(code))
   if is_crowded(min(wanted, places), playable_others, last == code) { return code }
 
   // This round may have to end with the code that the next has to begin with.

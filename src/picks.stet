@@ -29,8 +29,8 @@ pub fn Search.pick(edit self, index: Int) -> Code fails PickError {
 
   // The new order is tried on copies, so that a refusal leaves the search just where it was.
   var draft = @draft.rewritten(codes) else fail :makes_pattern
-  if edit @deck is some(deck) {
-    deck = deck.redealt(@draft.open(), codes) else fail :breaks_counts
+  if edit @dealer is some(dealer) {
+    dealer.deck = dealer.deck.redealt(@draft.open(), codes) else fail :breaks_counts
   }
 
   draft.release()

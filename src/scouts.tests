@@ -1,6 +1,6 @@
 import random
 import /test/counts { numbered }
-import ./deck { Deck }
+import ./dealer { Dealer }
 import ./draft { Draft }
 import ./patterns { Blocks }
 import ./rounds { full_round, in_codes }
@@ -9,7 +9,7 @@ import ./rounds { full_round, in_codes }
 fn no_triples(counts: [u32], tail_size: Size) -> Search {
   rounds = in_codes(numbered(counts))
   draft = Draft.new([:repeat_times(3, Blocks { shortest: 1, longest: 1 })])
-  Search.new(full_round(rounds), draft, tail_size, Deck.after([], rounds, draft.patterns))
+  Search.new(full_round(rounds), draft, tail_size, Dealer.after([], rounds, draft.patterns))
 }
 
 // The number 0 plays 0 0 1 until the 0s run out, which leaves far too many 1s.

@@ -12,10 +12,10 @@
 part picks, branches
 
 import ./bans
-import ./ceiling { is_ceiling }
 import ./counting
 import ./crowding
 import ./dead_ends { Goal, are_dead_ends, can_reach }
+import ./dealer { Dealer }
 import ./deck { Deck, offers_what_fits }
 import ./draft { Draft }
 import ./errors { PickError, Stuck }
@@ -29,17 +29,18 @@ pub type Search {
   pub readonly tail_size: Size,
   pub readonly tail: Deque<Code>,
   pub readonly draft: Draft,
-  // With counts, this follows the draft, and codes are drawn from it in place of the lottery.
-  deck: Deck?,
-  // The most that the sequence could still grow, if the patterns and the counts conflict.
-  headroom: Int?,
+  // Only a search with counts has one.
+  dealer: Dealer?,
   // How many codes at the start of the tail the draft still shares.
   shared: Size,
   // The codes that lead nowhere, for each open place in the draft and for the next place.
   ruled_out: Deque<CodeSet>,
 }
   claim is_clean(@sequence(), @draft.patterns) and keeps_counts(@sequence(), @rounds())
-  claim if @deck is some(deck) { follows(deck, @draft, @lottery) }
+  claim if @dealer is some(dealer) {
+    follows(dealer.deck, @draft, @lottery)
+      and dealer.has_true_headroom(@released(), @sequence().size)
+  }
   claim @shared <= @draft.open().size <= @tail.size <= @tail_size
   claim @tail.items()[..@shared] == @draft.open()[..@shared]
   claim @ruled_out.size == @draft.open().size + 1
@@ -50,9 +51,6 @@ pub type Search {
   }
   claim every place, code in @draft.open() { not @ruled_out[place].codes.has(code) }
   claim are_dead_ends(@ruled_out.items(), @released(), @draft.open(), @goal())
-  claim if @headroom is some(room) {
-    is_ceiling(@sequence().size + room, @released(), @draft.patterns, @rounds())
-  }
   // What it keeps of the past depends on its settings, and not on how long the sequence is.
   claim @draft.remembered() <= 2 * @draft.reach + @tail_size
 
@@ -60,27 +58,25 @@ pub fn Search.new(
   take lottery: Lottery,
   take draft: Draft,
   tail_size: Size,
-  take deck: Deck? = none,
-  headroom: Int? = none,
+  take dealer: Dealer? = none,
 ) -> Search {
   require draft.open().is_empty()
-  proved require if deck is some(given) { follows(given, draft, lottery) }
-  proved require if headroom is some(room) {
-    is_ceiling(draft.released().size + room, draft.released(), draft.patterns, rounds_of(deck))
+  proved require if dealer is some(given) {
+    follows(given.deck, draft, lottery)
+      and given.has_true_headroom(draft.released(), draft.released().size)
   }
 
   proved require draft.remembered() <= draft.reach
   claim result.released() == (old draft).released() and result.tail.size == 0
   claim identical(result.lottery, old lottery) and result.draft.patterns == (old draft).patterns
-  claim result.tail_size == tail_size and result.rounds() == rounds_of(old deck)
+  claim result.tail_size == tail_size and result.rounds() == rounds_of(old dealer)
 
   Search {
     lottery,
     tail_size,
     tail: Deque(),
     draft,
-    deck,
-    headroom,
+    dealer,
     shared: 0,
     ruled_out: Deque.of([CodeSet.new()]),
   }
@@ -103,7 +99,7 @@ pub fn Search.step(edit self, number: u64) -> Code? fails Stuck {
 
   claim if fails { identical(self, old self) }
 
-  if @headroom == 0 { fail Stuck {} }
+  if @dealer?.headroom == 0 { fail Stuck {} }
 
   code = @draw(number) else {
     @back_up()
@@ -132,7 +128,7 @@ inline fn Search.try_code(edit self, code: Code) -> Code? {
   place = @draft.open().size
 
   // Banned codes can be most of the tries, so they're refused without going through the patterns.
-  is_banned = @deck is some(deck) and deck.bans(code)
+  is_banned = @dealer is some(dealer) and dealer.deck.bans(code)
   proof bans.never_played(@draft.patterns, longer, code)
   if is_banned or not @draft.try_push(code) {
     @ruled_out[place].add(code)
@@ -141,7 +137,7 @@ inline fn Search.try_code(edit self, code: Code) -> Code? {
     return none
   }
 
-  if edit @deck is some(deck) { deck.deal(code) }
+  if edit @dealer is some(dealer) { dealer.deck.deal(code) }
   @ruled_out.push_back(CodeSet.new())
   if place < @tail.size {
     // Regrowing an erased place doesn't make the sequence longer, but it's still progress.
@@ -150,7 +146,7 @@ inline fn Search.try_code(edit self, code: Code) -> Code? {
   }
 
   proof dead_ends.survive_growth(@ruled_out.items(), @released(), @draft.open(), @goal())
-  if edit @headroom is some(room) { room -= 1 }
+  if edit @dealer is some(dealer) and edit dealer.headroom is some(headroom) { headroom -= 1 }
 
   rewrite(edit @tail, @shared, @draft.open())
   @shared = @tail.size
@@ -172,7 +168,8 @@ fn Search.draw(self, number: u64) -> Code? {
   }
 
   ruled_out = @ruled_out[@draft.open().size]
-  deck = @deck else return @lottery.draw(number, ruled_out)
+  dealer = @dealer else return @lottery.draw(number, ruled_out)
+  deck = dealer.deck
 
   // Without this, a round that has too much of one code left would be tried in every order. It only
   // looks as far as the goal, since a round that can't be finished may still lengthen the sequence.
@@ -228,7 +225,7 @@ fn Search.erase(edit self) -> Code? {
   claim @has_settings_of(old self)
 
   erased = try @draft.pop()
-  if edit @deck is some(deck) { deck.take_back(erased) }
+  if edit @dealer is some(dealer) { dealer.deck.take_back(erased) }
   @ruled_out.pop_back()
   @shared = min(@shared, @draft.open().size)
   erased
@@ -276,17 +273,17 @@ pub spec fn Search.is_continuation(self, codes: [Code]) -> Bool {
 spec fn Search.may_try(self, code: Code) -> Bool {
   @lottery.offers(code)
     and not @ruled_out[@draft.open().size].codes.has(code)
-    and if @deck is some(deck) { deck.left.offers(code) }
+    and if @dealer is some(dealer) { dealer.deck.left.offers(code) }
 }
 
 pub spec fn Search.released(self) -> [Code] { @draft.released() }
 
 pub spec fn Search.sequence(self) -> [Code] { @released() + @tail.items() }
 
-pub spec fn Search.rounds(self) -> Rounds<Code>? { rounds_of(@deck) }
+pub spec fn Search.rounds(self) -> Rounds<Code>? { rounds_of(@dealer) }
 
-pub spec fn rounds_of(deck: Deck?) -> Rounds<Code>? {
-  if deck is some(given) { given.rounds } else { none }
+pub spec fn rounds_of(dealer: Dealer?) -> Rounds<Code>? {
+  if dealer is some(given) { given.deck.rounds } else { none }
 }
 
 // Whether the deck has dealt the draft, and holds the codes that the lottery offers.
