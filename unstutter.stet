@@ -124,12 +124,7 @@ pub fn Grower.new(
   after: [T] = [],
 ) -> Grower<T> fails SetupError {
   claim fails == not (are_usable(symbols) and is_clean(after, avoid))
-  claim if fails :no_symbols {
-    every entry in symbols { entry.weight == 0 }
-  }
-
-  claim if fails :duplicate_symbol(index) { is_duplicate(symbols, index) }
-  claim if fails :invalid_start(found) { found.is_real(after, avoid) }
+  claim if fails SetupError(reason) { is_true_of(reason, symbols, avoid, after) }
   claim if succeeds {
     result.rules == Rules { symbols, avoid, tail_size }
       and result.released() == after
@@ -172,14 +167,7 @@ pub fn Grower.in_rounds(
     not fits and (reason is :too_few_symbols) == (under_way > after.size)
   }
 
-  claim if fails SetupError(reason) {
-    if reason is :invalid_start(found) {
-      found.is_real(after, avoid)
-    } else {
-      is_wrong_with(reason, symbols)
-    }
-  }
-
+  claim if fails SetupError(reason) { is_true_of(reason, symbols, avoid, after) }
   claim if succeeds {
     result.rules == Rules {
       symbols,
@@ -563,12 +551,23 @@ pub spec fn are_usable<T: Key + Owned>(symbols: [Weighted<T>]) -> Bool {
     and every index in 0..symbols.size { not is_duplicate(symbols, index) }
 }
 
-pub spec fn is_wrong_with<T: Key + Owned>(reason: SetupError, symbols: [Weighted<T>]) -> Bool {
+// Whether the reason for refusing these arguments is true.
+pub spec fn is_true_of<T: Key + Owned>(
+  reason: SetupError,
+  symbols: [Weighted<T>],
+  avoid: [Pattern<T>],
+  after: [T],
+) -> Bool {
   match reason {
     :no_symbols => every entry in symbols { entry.weight == 0 }
     :duplicate_symbol(index) => is_duplicate(symbols, index)
-    :invalid_start(_) => false
+    :invalid_start(found) => found.is_real(after, avoid)
   }
+}
+
+// The same, for a call that doesn't continue a sequence, so that only its symbols can be wrong.
+pub spec fn is_wrong_with<T: Key + Owned>(reason: SetupError, symbols: [Weighted<T>]) -> Bool {
+  is_true_of(reason, symbols, [], [])
 }
 
 pub spec fn is_duplicate<T: Key + Owned>(symbols: [Weighted<T>], index: Int) -> Bool {
