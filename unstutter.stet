@@ -134,15 +134,10 @@ pub fn Grower.new(
   claim terminates
   claim never panics except [too_many_symbols, block_too_long]
 
-  var codebook = codebook_for(symbols)
-  lottery = Lottery.new(symbols.map(entry => entry.weight))
-  start = codebook.encode_all(after)
-  coded = codebook.encode_patterns(avoid)
-  proof spelling.same_violations(codebook.alphabet(), start, after, coded, avoid)
-  draft = released_draft(start, coded)
+  Setup { codebook, draft, .. } = set_up(symbols, avoid, after)
   Grower {
     symbols: symbols.map(entry => entry.symbol),
-    search: Search.new(lottery, draft, tail_size),
+    search: Search.new(Lottery.new(symbols.map(entry => entry.weight)), draft, tail_size),
     rules: proof_only(Rules { symbols, avoid, tail_size }),
     codebook: proof_only(codebook),
   }
@@ -160,8 +155,9 @@ pub fn Grower.in_rounds(
   under_way: Size = 0,
 ) -> Grower<T> fails SetupError | CarryOnError {
   spec symbols = as_weights(counts)
-  spec fits =
-    under_way <= after.size and Rounds { counts, start: after.size - under_way }.can_carry_on(after)
+  spec dealing = Rounds { counts, start: max(0, after.size - under_way) }
+  spec rules = Rules { symbols, avoid, tail_size, rounds: dealing }
+  spec fits = under_way <= after.size and dealing.can_carry_on(after)
   claim fails == not (are_usable(symbols) and is_clean(after, avoid) and fits)
   claim if fails CarryOnError(reason) {
     not fits and (reason is :too_few_symbols) == (under_way > after.size)
@@ -169,52 +165,75 @@ pub fn Grower.in_rounds(
 
   claim if fails SetupError(reason) { is_true_of(reason, symbols, avoid, after) }
   claim if succeeds {
-    result.rules == Rules {
-      symbols,
-      avoid,
-      tail_size,
-      rounds: Rounds { counts, start: after.size - under_way },
-    }
-      and result.released() == after
-      and result.revisable().size == 0
+    result.rules == rules and result.released() == after and result.revisable().size == 0
   }
 
   claim terminates
   claim never panics except [too_many_symbols, block_too_long]
 
-  weights = as_weights(counts)
-  _ = codebook_for(weights)
-
-  // Each code in the deck makes every step slower, so those that are never played are left out.
-  played = counts.filter(entry => entry.count > 0)
-  proof counting.zeros_dont_matter(counts)
-  proof counting.quota_of_entries(counts)
-  proof counting.quota_of_entries(played)
-  var codebook = codebook_for(as_weights(played))
-  start = codebook.encode_all(after)
-  coded = codebook.encode_patterns(avoid)
-  proof spelling.same_violations(codebook.alphabet(), start, after, coded, avoid)
-  draft = released_draft(start, coded)
-
+  played = without_zeros(counts)
+  Setup { codebook, start, draft } = set_up(as_weights(played), avoid, after)
   if under_way > after.size { fail CarryOnError.too_few_symbols }
-  first = after.size - under_way
-  coded_rounds = in_codes(played, first)
-  proof numbering_keeps_counts(codebook.alphabet(), played, coded_rounds)
-  proof spelling.same_excesses(codebook.alphabet(), start, after, coded_rounds, Rounds {
-    counts,
-    start: first,
-  })
 
-  dealer = Dealer.after(start, coded_rounds, coded) else fail CarryOnError.does_not_fit
-  spec rules = Rules { symbols: weights, avoid, tail_size, rounds: Rounds { counts, start: first } }
+  coded = in_codes(played, start: after.size - under_way)
+  proof rounds_alike(codebook.alphabet(), start, after, coded, dealing)
   proof plays_the_counted(codebook.alphabet(), counts, rules)
+  dealer = Dealer.after(start, coded, draft.patterns) else fail CarryOnError.does_not_fit
   Grower {
     symbols: played.map(entry => entry.symbol),
-    search: Search.new(full_round(coded_rounds), draft, tail_size, dealer),
+    search: Search.new(full_round(coded), draft, tail_size, dealer),
     scouts: Scouts.new(),
     rules: proof_only(rules),
     codebook: proof_only(codebook),
   }
+}
+
+// What any Grower begins with. `start` is the sequence to continue, which the draft has released.
+data Setup<T: Key + Copy + Owned> { codebook: Codebook<T>, start: List<Code>, draft: Draft }
+
+// Checks what the caller gave, and puts it into codes. Each symbol's code is its index.
+fn set_up<T: Key + Copy + Owned>(
+  symbols: [Weighted<T>],
+  avoid: [Pattern<T>],
+  after: [T],
+) -> Setup<T> fails SetupError {
+  claim fails == not (are_usable(symbols) and is_clean(after, avoid))
+  claim if fails SetupError(reason) { is_true_of(reason, symbols, avoid, after) }
+  claim if succeeds {
+    symbols.map(entry => entry.symbol).is_prefix_of(result.codebook.alphabet())
+      and spells(result.codebook.alphabet(), result.start, after)
+      and spells_patterns(result.codebook.alphabet(), result.draft.patterns, avoid)
+  }
+
+  claim if succeeds {
+    result.draft.released() == result.start
+      and result.draft.open().size == 0
+      and result.draft.remembered() <= result.draft.reach
+  }
+
+  var codebook = codebook_for(symbols)
+  start = codebook.encode_all(after)
+  coded = codebook.encode_patterns(avoid)
+  proof spelling.same_violations(codebook.alphabet(), start, after, coded, avoid)
+  if violations.find_first(start, coded) is some(found) { fail :invalid_start(found) }
+
+  draft = Draft.new(coded, start)
+  Setup { codebook, start, draft }
+}
+
+// Checks the counts, and leaves out those of 0, since each code in a deck makes every step slower.
+fn without_zeros<T: Key + Copy + Owned>(counts: [Counted<T>]) -> List<Counted<T>> fails SetupError {
+  claim fails == not are_usable(as_weights(counts))
+  claim if fails SetupError(reason) { is_wrong_with(reason, as_weights(counts)) }
+  claim if succeeds {
+    result == counts.filter(entry => entry.count > 0) and are_usable(as_weights(result))
+  }
+
+  // Only its errors are wanted, since it gives the zeros codes too. It has to see the whole list,
+  // since a duplicate may have a count of 0, and an error's index is into the caller's own list.
+  _ = codebook_for(as_weights(counts))
+  proof counting.zeros_dont_matter(counts)
+  counts.filter(entry => entry.count > 0)
 }
 
 // Starts a codebook in which each symbol's code is its index.
@@ -233,19 +252,6 @@ fn codebook_for<T: Key + Copy + Owned>(symbols: [Weighted<T>]) -> Codebook<T> fa
   }
 
   codebook
-}
-
-fn released_draft(codes: [Code], avoid: [Pattern<Code>]) -> Draft fails SetupError {
-  claim fails == not is_clean(codes, avoid)
-  claim if fails { fails :invalid_start(found) and found.is_real(codes, avoid) }
-  claim if succeeds {
-    result.released() == codes and result.open().size == 0 and result.patterns == avoid
-  }
-
-  claim if succeeds { result.remembered() <= result.reach }
-
-  if violations.find_first(codes, avoid) is some(found) { fail :invalid_start(found) }
-  Draft.new(copy avoid, codes)
 }
 
 // Grows the sequence until a symbol leaves the tail, and returns that symbol.

@@ -143,6 +143,29 @@ proof fn numbering_keeps_counts<T: Key + Owned>(
   claim every code, symbol in alphabet { coded.quota(code) == quota_in(counts, symbol) }
 }
 
+// Rounds in codes, which leave out the counts of 0, allow just what the caller's rounds do.
+proof fn rounds_alike<T: Key + Owned>(
+  alphabet: [T],
+  codes: [Code],
+  symbols: [T],
+  coded: Rounds<Code>,
+  dealing: Rounds<T>,
+) {
+  spec played = dealing.counts.filter(entry => entry.count > 0)
+
+  require is_alphabet(alphabet), spells(alphabet, codes, symbols)
+  require counting.are_distinct(dealing.counts),
+    played.map(entry => entry.symbol).is_prefix_of(alphabet)
+  require is_numbering_of(coded, played), coded.start == dealing.start
+
+  claim spelling.spells_rounds(alphabet, coded, dealing)
+  claim coded.allow(codes) == dealing.allow(symbols)
+
+  counting.zeros_dont_matter(dealing.counts)
+  numbering_keeps_counts(alphabet, played, coded)
+  spelling.same_excesses(alphabet, codes, symbols, coded, dealing)
+}
+
 // The symbols that the rules play are those with a count, which are the first in the alphabet.
 proof fn plays_the_counted<T: Key + Owned>(alphabet: [T], counts: [Counted<T>], rules: Rules<T>) {
   spec played = counts.filter(entry => entry.count > 0)
