@@ -193,7 +193,7 @@ pub fn tap_once(take grower: Grower<Text>, index: Int) -> List<Text> {
   [symbol] + grower.tail()
 }
 
-pub fn keeps_the_counts(sequence: [Text], counts: [Counted<Text>]) -> Bool {
+pub fn has_no_excess(sequence: [Text], counts: [Counted<Text>]) -> Bool {
   claim if succeeds { result == has_exact_rounds(sequence, 0, counts) }
 
   excess = first_excess(sequence, counts)
@@ -235,21 +235,21 @@ spec fn never_stutters(played: [Text], avoid: [Pattern<Text>]) -> Bool {
 // Whether a block, and what comes after it, make the pattern.
 spec fn is_heard(pattern: Pattern<Text>, block: [Text], rest: [Text]) -> Bool {
   match pattern {
-    :repeat(blocks) => counts(blocks, block) and block.is_prefix_of(rest)
-    :repeat_times(times, blocks) => counts(blocks, block)
+    :repeat(blocks) => has_length_in(block, blocks) and block.is_prefix_of(rest)
+    :repeat_times(times, blocks) => has_length_in(block, blocks)
       and rest.size >= (times - 1) * block.size
       and rest[..(times - 1) * block.size].is_prefix_of(block + rest)
-    :mirror(blocks) => counts(blocks, block)
+    :mirror(blocks) => has_length_in(block, blocks)
       and rest.size > 0
       and (block.reversed().is_prefix_of(rest) or block.reversed().is_prefix_of(rest[1..]))
-    :rearrangement(blocks) => counts(blocks, block)
+    :rearrangement(blocks) => has_length_in(block, blocks)
       and rest.size >= block.size
       and is_permutation(block, rest[..block.size])
     :phrase(phrase) => block == phrase
   }
 }
 
-spec fn counts(blocks: unstutter.Blocks, block: [Text]) -> Bool {
+spec fn has_length_in(block: [Text], blocks: unstutter.Blocks) -> Bool {
   blocks.shortest <= block.size <= blocks.longest
 }
 

@@ -109,7 +109,7 @@ pub type Grower<T: Key + Copy + Owned> {
   claim @symbols.is_prefix_of(@codebook.alphabet()) and @symbols.size == @search.lottery.size()
   claim (@scouts is none) == (@search.rounds() is none)
   claim if @scouts is some(scouts) { scouts.serve(@search) }
-  claim follows(@search, @rules, @codebook.alphabet())
+  claim works_to(@search, @rules, @codebook.alphabet())
   claim @rules.allow(@released(), @revisable()) and @revisable().size <= @rules.tail_size
 
 // The last `tail_size` symbols stay revisable. A longer tail gets stuck less often, but releases
@@ -276,7 +276,7 @@ pub fn Grower.next(edit self, edit rng: Rng) -> T fails Stuck {
   claim never panics except [block_too_long]
 
   loop {
-    decreases (@search.room(), @steps_left())
+    decreases (@search.empty_places(), @steps_left())
 
     if @step(rng.next()) is some(symbol) { return symbol }
   }
@@ -342,8 +342,8 @@ pub fn Grower.pick(edit self, index: Int) -> T fails PickError {
 
   claim if fails :breaks_counts { not keeps_counts(before + reordered, @rules.rounds) }
 
-  // It can't free a Grower that's stuck, unless that's only because no list is longer than its
-  // tail.
+  // It can't free a Grower that's stuck. A List holds at most 2^48 items, so `is_stuck` is true of
+  // any tail that long, just because there's no longer List. After a pick there would be one.
   claim if (old self).is_stuck() and tail.size < 1 << 48 { @is_stuck() }
   claim terminates
   claim never panics except [block_too_long]
@@ -445,7 +445,7 @@ fn fill_tail<T: Key + Copy + Owned>(take grower: Grower<T>, edit rng: Rng) -> Li
 
   while grower.search.tail.size < grower.search.tail_size {
     invariant grower.rules == rules and grower.released().size == 0
-    decreases (grower.search.room(), grower.steps_left())
+    decreases (grower.search.empty_places(), grower.steps_left())
 
     _ = grower.step(rng.next()) catch _ { fail Impossible { longest: grower.tail() } }
   }

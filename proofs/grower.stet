@@ -2,7 +2,7 @@
 part of unstutter
 
 // Whether the search is working to these rules, with the alphabet's codes for their symbols.
-spec fn follows<T: Key + Owned>(search: Search, rules: Rules<T>, alphabet: [T]) -> Bool {
+spec fn works_to<T: Key + Owned>(search: Search, rules: Rules<T>, alphabet: [T]) -> Bool {
   is_alphabet(alphabet)
     and every entry in rules.symbols { entry.weight == 0 or alphabet.has(entry.symbol) }
     and search.tail_size == rules.tail_size
@@ -19,7 +19,7 @@ spec fn follows<T: Key + Owned>(search: Search, rules: Rules<T>, alphabet: [T]) 
 }
 
 proof fn keeps_rules<T: Key + Owned>(search: Search, rules: Rules<T>, alphabet: [T]) {
-  require follows(search, rules, alphabet)
+  require works_to(search, rules, alphabet)
 
   spec released = decoded(alphabet, search.released())
   claim rules.allow(released, decoded(alphabet, search.tail.items()))
@@ -35,7 +35,7 @@ proof fn valid_alike<T: Key + Owned>(
   codes: [Code],
   symbols: [T],
 ) {
-  require follows(search, rules, alphabet), spells(alphabet, codes, symbols)
+  require works_to(search, rules, alphabet), spells(alphabet, codes, symbols)
   claim is_clean(codes, search.draft.patterns) == is_clean(symbols, rules.avoid)
   claim keeps_counts(codes, search.rounds()) == keeps_counts(symbols, rules.rounds)
 
@@ -52,7 +52,7 @@ proof fn reordered_alike<T: Key + Owned>(
   alphabet: [T],
   index: Int,
 ) {
-  require follows(search, rules, alphabet)
+  require works_to(search, rules, alphabet)
 
   spec codes = search.released() + moved_to_front(search.tail.items(), index)
   spec tail = decoded(alphabet, search.tail.items())
@@ -97,7 +97,7 @@ proof fn start_is_valid<T: Key + Owned>(rules: Rules<T>, start: [T], sequence: [
 }
 
 proof fn stuck_alike<T: Key + Owned>(search: Search, rules: Rules<T>, alphabet: [T]) {
-  require follows(search, rules, alphabet)
+  require works_to(search, rules, alphabet)
 
   spec released = decoded(alphabet, search.released())
   claim if every codes: List<Code> { not search.is_continuation(codes) } {
@@ -117,7 +117,7 @@ proof fn stuck_alike<T: Key + Owned>(search: Search, rules: Rules<T>, alphabet: 
 
 // An ending that the rules allow is one that the search could find.
 proof fn has_codes<T: Key + Owned>(search: Search, rules: Rules<T>, alphabet: [T], ending: [T]) {
-  require follows(search, rules, alphabet)
+  require works_to(search, rules, alphabet)
 
   spec released = decoded(alphabet, search.released())
   spec codes = ending.map(symbol => code_of(alphabet, symbol))

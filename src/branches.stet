@@ -6,7 +6,7 @@ part of search
 // Its tail is full when its sequence is longer than this one's.
 pub fn Search.branch(self, kept: Size) -> Search {
   proved require kept <= @draft.open().size
-  claim @has_branch(result) and result.room() > 0
+  claim @has_branch(result) and result.empty_places() > 0
 
   // It needs no headroom, since a search that has none left is stuck before it can branch.
   dealer = @dealer.map(own => Dealer {
@@ -20,7 +20,7 @@ pub fn Search.branch(self, kept: Size) -> Search {
 // Rewrites the draft as a branch that has filled its tail did, and returns the code that left the
 // tail, if any did.
 pub fn Search.adopt(edit self, branch: Search) -> Code? {
-  proved require @has_branch(branch) and branch.room() == 0
+  proved require @has_branch(branch) and branch.empty_places() == 0
   claim @sequence() == branch.sequence() and @took_step(old self, result)
 
   @rewind(@tail.size + 1 - branch.tail.size)

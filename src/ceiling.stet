@@ -128,7 +128,9 @@ proof fn rounds_rearrange(
 
 // The claims above are written in terms of these definitions.
 
-// Unlike a List, this can be of any length.
+// `every longer: List<Code>` would only cover the 2^48 items that a List can hold. A Grower forgets
+// old codes, so its sequence has no such limit, and a ceiling has to hold beyond it. A list in a
+// `spec data` can be of any length.
 pub spec data Sequence { codes: List<Code> }
 
 // Whether no valid sequence that begins with these codes is longer than `size`.

@@ -92,8 +92,8 @@ pub fn Lottery.clear(edit self) {
   for edit bound in @bounds { bound = 0 }
 }
 
-// Picks among the codes that are left, or returns none if there aren't any. As `number` counts up,
-// each is picked as often as its weight says.
+// Draws one of the codes that are left, or returns none if there aren't any. As `number` counts up,
+// each is drawn as often as its weight says.
 pub fn Lottery.draw(self, number: u64, ruled_out: CodeSet) -> Code? {
   proved require every code in ruled_out.codes { code < @size() }
   claim if result is some(code) { @offers(code) and not ruled_out.codes.has(code) }

@@ -34,7 +34,7 @@ pub type Scouts {
   wait: Size = patience,
 }
   claim if @out is some(scout) {
-    0 < scout.steps <= most_scout_steps and scout.branch.room() > 0
+    0 < scout.steps <= most_scout_steps and scout.branch.empty_places() > 0
   }
 
 pub fn Scouts.new() -> Scouts { Scouts {} }

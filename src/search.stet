@@ -38,7 +38,7 @@ pub type Search {
 }
   claim is_clean(@sequence(), @draft.patterns) and keeps_counts(@sequence(), @rounds())
   claim if @dealer is some(dealer) {
-    follows(dealer.deck, @draft, @lottery)
+    is_deck_for(dealer.deck, @draft, @lottery)
       and dealer.has_true_headroom(@released(), @sequence().size)
   }
   claim @shared <= @draft.open().size <= @tail.size <= @tail_size
@@ -62,7 +62,7 @@ pub fn Search.new(
 ) -> Search {
   require draft.open().is_empty()
   proved require if dealer is some(given) {
-    follows(given.deck, draft, lottery)
+    is_deck_for(given.deck, draft, lottery)
       and given.has_true_headroom(draft.released(), draft.released().size)
   }
 
@@ -287,7 +287,7 @@ pub spec fn rounds_of(dealer: Dealer?) -> Rounds<Code>? {
 }
 
 // Whether the deck has dealt the draft, and holds the codes that the lottery offers.
-pub spec fn follows(deck: Deck, draft: Draft, lottery: Lottery) -> Bool {
+pub spec fn is_deck_for(deck: Deck, draft: Draft, lottery: Lottery) -> Bool {
   deck.dealt == draft.released() + draft.open()
     and deck.patterns == draft.patterns
     and deck.rounds.start <= draft.released().size
@@ -295,8 +295,8 @@ pub spec fn follows(deck: Deck, draft: Draft, lottery: Lottery) -> Bool {
     and every code in 0..lottery.size() { lottery.offers(code) == (deck.rounds.quota(code) > 0) }
 }
 
-// How much the sequence can grow before it has to release a code.
-pub spec fn Search.room(self) -> Int { @tail_size - @tail.size }
+// How many more codes the tail can take before the search has to release one.
+pub spec fn Search.empty_places(self) -> Int { @tail_size - @tail.size }
 
 // No more steps than this can pass before the sequence grows or the search is stuck.
 pub spec fn Search.steps_left(self) -> Int { @space().steps_left(@ruled_out.items()) }

@@ -64,8 +64,8 @@ test "large weights keep their exact odds" {
 
   var grower = Grower<Note>.new(heavy, [], tail_size: 0)
   offsets: List<Int> = [-1, 0, 69_999, 70_000, 70_001]
-  picks = offsets.map(offset => grower.step(u64(Int(most) + offset)))
-  expect picks == [:a, :b, :b, :c, :a]
+  drawn = offsets.map(offset => grower.step(u64(Int(most) + offset)))
+  expect drawn == [:a, :b, :b, :c, :a]
 }
 
 test "after each note, the others follow in proportion to their weights" {
@@ -86,7 +86,7 @@ test "after each note, the others follow in proportion to their weights" {
   }
 }
 
-test "every number picks what it would from a bag of the notes that are left" (
+test "every number draws what it would from a bag of the notes that are left" (
   entries: List<(Note, model.Small)>,
   rules: List<Rule>,
   notes: List<Note>,

@@ -68,7 +68,7 @@ test "counts are refused as weights are" {
   expect generate_in_rounds(twice, [], size, edit rng) fails SetupError.duplicate_symbol(1)
 }
 
-test "every number picks what it would from a bag of what the round has left" (
+test "every number draws what it would from a bag of what the round has left" (
   entries: List<(Note, Small)>,
   rules: List<Rule>,
   notes: List<Note>,
