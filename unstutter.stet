@@ -109,6 +109,8 @@ pub type Grower<T: Key + Copy + Owned> {
   claim @symbols.is_prefix_of(@codebook.alphabet()) and @symbols.size == @search.lottery.size()
   claim (@scouts is none) == (@search.rounds() is none)
   claim if @scouts is some(scouts) { scouts.serve(@search) }
+  // A fresh try keeps at most one more span of the past, beyond the limit that Search claims.
+  claim if @scouts is some(scouts) { scouts.remembered() <= @search.draft.reach }
   claim works_to(@search, @rules, @codebook.alphabet())
   claim @rules.allow(@released(), @revisable()) and @revisable().size <= @rules.tail_size
 

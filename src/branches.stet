@@ -7,6 +7,7 @@ part of search
 pub fn Search.branch(self, kept: Size) -> Search {
   proved require kept <= @draft.open().size
   claim @has_branch(result) and result.empty_places() > 0
+  claim result.draft.remembered() <= result.draft.reach
 
   // It needs no headroom, since a search that has none left is stuck before it can branch.
   dealer = @dealer.map(own => Dealer {

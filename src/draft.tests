@@ -42,3 +42,14 @@ test "a rewrite replaces the open codes, and is checked against the released one
   rewritten = draft.rewritten([4, 2, 1]) else panic("no 2 follows a 1")
   expect rewritten.open() == [4, 2, 1] and draft.open() == [3, 2]
 }
+
+test "a copy for a branch keeps one span of what came before, however much the draft has" {
+  var draft = Draft.new([:repeat(threes)])
+  for code in 0..60 { expect draft.try_push(code) }
+  released = each(0..20)
+  for _ in 0..released { draft.release() }
+
+  kept = each(0, 1, 7, 40)
+  start = List.filled_by(released + kept, at => Code(at))
+  expect draft.released_to(kept).window == start.last_items(6)
+}

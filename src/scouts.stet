@@ -36,6 +36,8 @@ pub type Scouts {
   claim if @out is some(scout) {
     0 < scout.steps <= most_scout_steps and scout.branch.empty_places() > 0
   }
+  // For as long as a scout is out, it keeps at most one pattern's span of what came before it.
+  claim if @out is some(scout) { @remembered() <= scout.branch.draft.reach }
 
 pub fn Scouts.new() -> Scouts { Scouts {} }
 
@@ -100,6 +102,11 @@ fn Scouts.send(edit self, search: Search) {
 // Whether any scout that's out came from this search, as it is now.
 pub spec fn Scouts.serve(self, search: Search) -> Bool {
   if @out is some(scout) { search.has_branch(scout.branch) } else { true }
+}
+
+// How many codes a scout that's out has copied from before the place where it began.
+pub spec fn Scouts.remembered(self) -> Int {
+  if @out is some(scout) { scout.branch.draft.remembered() } else { 0 }
 }
 
 // No more steps than this can pass before the sequence grows or the search is stuck, since at most

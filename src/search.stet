@@ -85,6 +85,7 @@ pub fn Search.new(
 // Tries one code or erases one, and returns the code that left the tail, if any did.
 pub fn Search.step(edit self, number: u64) -> Code? fails Stuck {
   claim if succeeds { @took_step(old self, result) }
+  claim if succeeds and result is none { @draft.remembered() == (old self).draft.remembered() }
 
   // It can't go on for ever without growing or getting stuck.
   claim terminates

@@ -1,6 +1,6 @@
 import random
 import tasks
-import unstutter { Grower, evenly, up_to }
+import unstutter { Grower, Pattern, evenly, up_to }
 import ./helpers { deal, letters, no_doubles }
 
 // A copy of the history takes 400 KB, so there's room to check it, but not for each Grower to keep.
@@ -55,6 +55,21 @@ test "a Grower doesn't take more memory as it gets past more stalls" {
   })
 
   expect last.size == 60
+}
+
+// The round is impossible, so the stall never ends. The phrase makes the span 5,000 symbols, so
+// each of the hundreds of fresh tries copies 40 KB.
+test "a Grower doesn't take more memory as a stall goes on" {
+  history = List.filled_by(50_000, at => Char(u8('x' + at % 2)))
+  avoid: List<Pattern<Char>> = [:repeat_times(3, up_to(1)), :phrase(List.filled(5000, 'z'))]
+  last = tasks.isolated(tasks.Limits { memory: 1 << 20 }, () => {
+    var grower = Grower<Char>.in_rounds(letters([70, 30]), avoid, tail_size: 100, after: history)
+    var rng = random.new(1)
+    for _ in 0..300_000 { _ = grower.step(rng.next()) }
+    grower.tail()
+  })
+
+  expect last.size < 100
 }
 
 test "huge counts take no more memory than small ones" {
