@@ -8,38 +8,6 @@ import ./unstutter {
   generate, generate_in_rounds,
 }
 
-// Takes up to `count` symbols from a new Grower, and finishes with its tail, even if it got stuck.
-pub fn play(
-  symbols: [Weighted<Text>],
-  avoid: [Pattern<Text>],
-  tail_size: Size,
-  start: [Text],
-  count: Size,
-  edit rng: Rng,
-) -> List<Text> fails unstutter.SetupError {
-  claim if succeeds { start.is_prefix_of(result) and never_stutters(result, avoid) }
-  claim if succeeds {
-    every symbol in result[start.size..] {
-      symbols.any(entry => entry.symbol == symbol and entry.weight > 0)
-    }
-  }
-
-  var grower = Grower<Text>.new(symbols, avoid, tail_size, after: start), played = copy start
-  spec rules = grower.rules
-  for _ in 0..count {
-    invariant played == grower.released() and grower.rules == rules
-    invariant start.is_prefix_of(played)
-      and every symbol in played[start.size..] { rules.plays(symbol) }
-
-    symbol = grower.next(edit rng) catch _ { break }
-    played.push(symbol)
-  }
-
-  played.append(grower.tail())
-  proof clean_never_stutters(played, avoid)
-  played
-}
-
 pub fn play_all_at_once(
   symbols: [Weighted<Text>],
   avoid: [Pattern<Text>],
@@ -80,35 +48,6 @@ pub fn play_within(
   sequence
 }
 
-// The same as `play`, but in rounds.
-pub fn deal(
-  counts: [Counted<Text>],
-  avoid: [Pattern<Text>],
-  tail_size: Size,
-  start: [Text],
-  under_way: Size,
-  count: Size,
-  edit rng: Rng,
-) -> List<Text> fails unstutter.SetupError | unstutter.CarryOnError {
-  claim if succeeds { start.is_prefix_of(result) and never_stutters(result, avoid) }
-  claim if succeeds { has_exact_rounds(result, start.size - under_way, counts) }
-
-  var grower = Grower<Text>.in_rounds(counts, avoid, tail_size, start, under_way)
-  var played = copy start
-  spec rules = grower.rules
-  for _ in 0..count {
-    invariant played == grower.released() and grower.rules == rules and start.is_prefix_of(played)
-
-    symbol = grower.next(edit rng) catch _ { break }
-    played.push(symbol)
-  }
-
-  played.append(grower.tail())
-  proof clean_never_stutters(played, avoid)
-  proof allowed_is_exact(played, Rounds { counts, start: start.size - under_way })
-  played
-}
-
 pub fn deal_all_at_once(
   counts: [Counted<Text>],
   avoid: [Pattern<Text>],
@@ -125,7 +64,8 @@ pub fn deal_all_at_once(
   sequence
 }
 
-// A listener may tap any index at any time. None stands for waiting for the next symbol.
+// A listener may tap any index at any time. None stands for waiting for the next symbol, so this
+// covers a run without picks too.
 pub fn play_with_taps(
   symbols: [Weighted<Text>],
   avoid: [Pattern<Text>],
@@ -135,12 +75,18 @@ pub fn play_with_taps(
   edit rng: Rng,
 ) -> List<Text> fails unstutter.SetupError {
   claim if succeeds { start.is_prefix_of(result) and never_stutters(result, avoid) }
+  claim if succeeds {
+    every symbol in result[start.size..] {
+      symbols.any(entry => entry.symbol == symbol and entry.weight > 0)
+    }
+  }
 
   played = follow_taps(Grower<Text>.new(symbols, avoid, tail_size, start), start, taps, edit rng)
   proof clean_never_stutters(played, avoid)
   played
 }
 
+// The same, but in rounds.
 pub fn deal_with_taps(
   counts: [Counted<Text>],
   avoid: [Pattern<Text>],
@@ -169,11 +115,12 @@ fn follow_taps(
 ) -> List<Text> {
   proved require grower.released() == start
   spec rules = (old grower).rules
-  claim start.is_prefix_of(result) and rules.allow(result, [])
+  claim start.is_prefix_of(result) and rules.allow(start, result[start.size..])
 
   var played = copy start
   for tap in taps {
     invariant played == grower.released() and grower.rules == rules and start.is_prefix_of(played)
+    invariant every symbol in played[start.size..] { rules.plays(symbol) }
 
     if tap is some(index) {
       played.push(grower.pick(index) catch _ { continue })
