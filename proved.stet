@@ -1,5 +1,8 @@
-// Claims about whole runs, made as a user would make them. A generic function is only proved for
-// the types that something gives it, so these also prove the package for Text.
+// Claims about whole runs, made as a user would make them.
+//
+// A generic function is only proved for the types that something gives it. README.md says that the
+// package is proved for Text and for Int, so this file makes every call with each. The runs use
+// Text, and `every_call_with_ints` does the rest.
 import random { Rng }
 import ./src/counting
 import ./src/patterns { is_clean, matches }
@@ -165,6 +168,29 @@ pub fn finders_agree(sequence: [Text], avoid: [Pattern<Text>]) -> Bool {
   first = first_violation(sequence, avoid)
   found = find_violations(sequence, avoid)
   first == found.first()
+}
+
+// This has the calls' own claims proved for Int, whichever types the scripts and the demo use.
+pub fn every_call_with_ints(
+  symbols: [Weighted<Int>],
+  counts: [Counted<Int>],
+  avoid: [Pattern<Int>],
+  size: Size,
+  edit rng: Rng,
+) {
+  sequence = generate(symbols, avoid, size, edit rng)
+  _ = generate_in_rounds(counts, avoid, size, edit rng)
+  _ = find_violations(sequence, avoid)
+  _ = first_violation(sequence, avoid)
+  _ = first_excess(sequence, counts)
+
+  _ = Grower<Int>.in_rounds(counts, avoid, size)
+  var grower = Grower<Int>.new(symbols, avoid, size)
+  _ = grower.step(rng.next())
+  _ = grower.next(edit rng)
+  _ = grower.pick(0)
+  _ = grower.tail()
+  _ = grower.tail_length()
 }
 
 // This says what a listener mustn't hear without using the definitions in src/patterns.stet, so
