@@ -161,8 +161,6 @@ proof fn rounds_alike<T: Key + Owned>(
   claim spelling.spells_rounds(alphabet, coded, dealing)
   claim coded.allow(codes) == dealing.allow(symbols)
 
-  counting.zeros_dont_matter(dealing.counts)
-  numbering_keeps_counts(alphabet, played, coded)
   spelling.same_excesses(alphabet, codes, symbols, coded, dealing)
 }
 

@@ -47,10 +47,7 @@ pub fn round_length(rounds: Rounds<Code>) -> Int {
   claim result == rounds.size()
 
   var length = 0
-  for at, entry in rounds.counts {
-    invariant length == rounds.counts[..at].sum(earlier => Int(earlier.count))
-    invariant length <= at * u32.max_value()
-
+  for entry in rounds.counts {
     length = length.checked_add(entry.count) else too_many_symbols(rounds.counts.size)
   }
 
