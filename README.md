@@ -123,7 +123,7 @@ If you show the tail as an "up next" list, `pick` plays one of its symbols now. 
 A pick is refused for the first of these reasons that applies: the tail has `:no_such_index`, the new order `:makes_pattern`, or it `:breaks_counts`. So index 0 is only refused if the tail is empty. A pick doesn't look beyond the tail, so it can lead to getting stuck. With counts, even picking index 0 several times running can do that.
 
 ### Limiting the work
-`next` and the two `generate` calls never give up. If other people choose the patterns, set a limit by taking the steps yourself, with a tail of the size that you want. The same seed gives the same sequence as `generate`, in about the same time.
+`next` and the two `generate` calls never give up. If other people choose the patterns, set a limit by taking the steps yourself, with a tail of the size that you want. The same seed gives the same sequence as `generate`, in about the same time. With counts, start from `Grower<T>.in_rounds`.
 
 ```stet
 import random
